@@ -1,0 +1,15 @@
+# Notes
+
+## Open questions
+- **What does artwork arrive as?** SPEC.md says only "grids of colored pixels". We take PNG files.
+- **How does a designer mark ornament?** We take a second PNG of the same size, such as the exported ornament layer. Every pixel in it that isn't fully transparent is a mark, whatever its color.
+- **What is a corner?** SPEC.md doesn't say, and a thick outline has identical columns too. We guess from where a strip lies, unless the designer gives `--border`.
+- **Are there panel files in use already?** SPEC.md gives no layout, so legacy/panel.h defines one. It holds up to 65,535 pixels a side.
+
+## Rules that must always hold
+1. Drawn at its original size, my panel matches my artwork pixel for pixel.
+2. A band stretches only if its rows or columns are identical, and repeats only if it's whole copies of one motif.
+3. A pixel that I marked as ornament is in a fixed band, both across and down.
+4. The minimum size that I'm told is the smallest at which the old module draws my panel.
+5. No panel is saved until the old module has drawn it correctly.
+6. A run never overwrites its own input, or leaves half a file.
