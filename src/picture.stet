@@ -1,0 +1,38 @@
+// A grid of colored pixels.
+
+// A color, as 0xRRGGBBAA.
+pub type Pixel = u32
+
+// One row or one column of a picture.
+pub type Line = List<Pixel>
+
+pub data Dimensions { width: Size, height: Size }
+
+Dimensions is Shown {
+  fn text(self) -> LogLine { "{@width}x{@height}" }
+}
+
+pub data Picture { width: Size, rows: List<Line> } where every row in rows { row.size == width }
+
+// Makes a picture from pixels that are listed a row at a time, as C holds them.
+pub fn Picture.from_flat(size: Dimensions, pixels: [Pixel]) -> Picture {
+  require pixels.size == size.width * size.height
+
+  width = size.width
+  Picture { width, rows: List.filled_by(size.height, y => copy pixels[y * width..(y + 1) * width]) }
+}
+
+pub fn Picture.flat(self) -> List<Pixel> {
+  var pixels = List<Pixel>()
+  for row in @rows { pixels.extend(row) }
+  pixels
+}
+
+pub fn Picture.size(self) -> Dimensions { Dimensions { width: @width, height: @rows.size } }
+
+pub fn Picture.columns(self) -> List<Line> { List.filled_by(@width, x => @rows.map(row => row[x])) }
+
+// Returns the picture that's made of the columns at `xs` and the rows at `ys`, in that order.
+pub fn Picture.select(self, xs: [Size], ys: [Size]) -> Picture {
+  Picture { width: xs.size, rows: ys.map(y => xs.map(x => @rows[y][x])) }
+}
