@@ -1,0 +1,41 @@
+// The files in testdata/png were put together by hand, and not by libpng.
+import ./sketches { sketch }
+
+const palette: [u8] = embed "../testdata/png/palette.png"
+const rgb_with_gamma: [u8] = embed "../testdata/png/rgb_with_gamma.png"
+const gray_interlaced: [u8] = embed "../testdata/png/gray_interlaced.png"
+const sixteen_bits: [u8] = embed "../testdata/png/sixteen_bits.png"
+const lying_header: [u8] = embed "../testdata/png/lying_header.png"
+
+test "each kind of PNG gives the colors that it holds, unchanged" {
+  expect decode(palette).flat() == [0x11223380, 0x445566ff]
+  expect decode(rgb_with_gamma).flat() == [0x112233ff, 0x445566ff]
+  expect decode(gray_interlaced).flat() == [0x111111ff, 0x222222ff, 0x333333ff, 0x444444ff]
+}
+
+test "what's written reads back the same" (pixels: [Pixel; 6]) {
+  image = Picture.from_flat(Dimensions { width: 3, height: 2 }, pixels)
+  expect decode(encode(image)) == image
+}
+
+test "a file that can't be read exactly is refused" {
+  expect decode("GIF89a") fails glue.LibraryError { message: "it isn't a PNG file" }
+  expect decode(sixteen_bits) fails glue.LibraryError {
+    message: "it has 16 bits a channel, and panels have 8",
+  }
+
+  expect decode(lying_header) fails glue.LibraryError { .. }
+}
+
+test "a file that's cut short is refused" {
+  file = encode(sketch("ab. cde"))
+  for size in 0..file.size { expect decode(file[..size]) fails glue.LibraryError { .. } }
+}
+
+test "a file with a changed bit is refused" {
+  for at in 0..palette.size {
+    var file = copy palette
+    file[at] ^= 1
+    expect decode(file) fails glue.LibraryError { .. }
+  }
+}
