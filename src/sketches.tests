@@ -11,3 +11,18 @@ pub fn sketch(text: Str) -> Picture {
   rows = text.words().map(word => sketch_line(word))
   Picture { width: rows[0].size, rows }
 }
+
+// Each character is a line, and a capital letter is a line that's pinned.
+pub fn sketch_axis(text: Str) -> (List<Line>, List<Bool>) {
+  (sketch(text.lower_ascii()).columns(), text.bytes.map(letter => letter is 'A'..='Z'))
+}
+
+// Returns every word of this length that can be spelled with these letters.
+pub fn all_words(letters: Str, length: Size) -> List<Text> {
+  var words: List<Text> = [""]
+  for _ in 0..length {
+    words = words.flat_map(word => letters.char_list().map(letter => "{word}{letter}"))
+  }
+
+  words
+}

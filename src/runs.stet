@@ -1,0 +1,54 @@
+// Finds where a picture's columns, or its rows, are identical or repeat.
+import ./picture { Line }
+
+// The lines in start..end, each of which is the same as the one that's `period` further on. It
+// holds its motif at least twice. With a period of 1, all of its lines are identical.
+pub data Run { start: Size, end: Size, period: Size }
+  where period >= 1 and start + 2 * period <= end
+
+pub fn Run.length(self) -> Size { @end - @start }
+
+// Returns each run at its full length and with its shortest period. No run has a pinned line.
+pub fn find(lines: [Line], pinned: [Bool]) -> List<Run> {
+  require pinned.size == lines.size
+
+  ids = line_ids(lines)
+  var runs = List<Run>(), spans = Set<(Size, Size)>()
+  for period in 1..=lines.size / 2 {
+    for run in find_with_period(ids, pinned, period) {
+      // A run turns up again at each multiple of its period.
+      if spans.has((run.start, run.end)) { continue }
+      spans.add((run.start, run.end))
+      runs.push(run)
+    }
+  }
+
+  runs
+}
+
+// Names each line by the first one that's identical to it, so that the search compares no pixels.
+fn line_ids(lines: [Line]) -> List<Size> {
+  var first_seen = Map<Line, Size>(), ids = List<Size>()
+  for at, line in lines { ids.push(first_seen.get_or_insert(line, at)) }
+  ids
+}
+
+fn find_with_period(ids: [Size], pinned: [Bool], period: Size) -> List<Run> {
+  require pinned.size == ids.size and period >= 1
+
+  var runs = List<Run>(), start = 0
+  while start + 2 * period <= ids.size {
+    var end = start + period
+    while end < ids.size
+        and ids[end] == ids[end - period]
+        and not pinned[end]
+        and not pinned[end - period] {
+      end += 1
+    }
+
+    if start + 2 * period <= end { runs.push(Run { start, end, period }) }
+    start = end - period + 1
+  }
+
+  runs
+}
