@@ -123,12 +123,13 @@ static bool read_panel(const uint8_t *file, size_t file_size, struct panel *pane
   return (uint64_t)(end - at) == (uint64_t)panel->columns.stored * panel->rows.stored * PIXEL_BYTES;
 }
 
-panel_status panel_minimum_size(const uint8_t *file, size_t file_size, uint32_t *width,
-                                uint32_t *height) {
+panel_status panel_measure(const uint8_t *file, size_t file_size, panel_sizes *sizes) {
   struct panel panel;
   if (!read_panel(file, file_size, &panel)) return PANEL_DAMAGED;
-  *width = panel.columns.minimum;
-  *height = panel.rows.minimum;
+  sizes->original_width = panel.columns.length;
+  sizes->original_height = panel.rows.length;
+  sizes->minimum_width = panel.columns.minimum;
+  sizes->minimum_height = panel.rows.minimum;
   return PANEL_OK;
 }
 

@@ -42,8 +42,11 @@ const char *panel_message(panel_status status);
 panel_status panel_save(const uint32_t *pixels, uint32_t width, uint32_t height, uint32_t border,
                         uint8_t **file, size_t *file_size);
 
-panel_status panel_minimum_size(const uint8_t *file, size_t file_size, uint32_t *width,
-                                uint32_t *height);
+typedef struct {
+  uint32_t original_width, original_height, minimum_width, minimum_height;
+} panel_sizes;
+
+panel_status panel_measure(const uint8_t *file, size_t file_size, panel_sizes *sizes);
 
 /* Draws width * height pixels, row by row. The caller frees *pixels. */
 panel_status panel_draw(const uint8_t *file, size_t file_size, uint32_t width, uint32_t height,

@@ -19,11 +19,14 @@ static StetOutcome old_module_save(U32Slice pixels, uint32_t width, uint32_t hei
   return ok(result);
 }
 
-static StetOutcome old_module_minimum_size(Bytes file, StetOutcome ok(Dimensions result)) {
-  uint32_t width, height;
-  panel_status status = panel_minimum_size(file.data, file.size, &width, &height);
+static StetOutcome old_module_measure(Bytes file, StetOutcome ok(Sizes result)) {
+  panel_sizes sizes;
+  panel_status status = panel_measure(file.data, file.size, &sizes);
   if (status != PANEL_OK) return stet_fail("%s", panel_message(status));
-  return ok((Dimensions){.width = width, .height = height});
+  return ok((Sizes){
+      .original = {.width = sizes.original_width, .height = sizes.original_height},
+      .minimum = {.width = sizes.minimum_width, .height = sizes.minimum_height},
+  });
 }
 
 static StetOutcome old_module_draw_pixels(Bytes file, uint32_t width, uint32_t height,

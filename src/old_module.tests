@@ -29,7 +29,8 @@ test "the old writer keeps equal borders, and smears whatever is between them" {
   file = save_with_border(art, 1)
   expect draw_at(file, 4, 3) == art
   expect draw_at(file, 6, 4) == sketch("a--**b |xxyy| |xxyy| c----d")
-  expect OldModule.minimum_size(file) == Dimensions { width: 3, height: 3 }
+  expect OldModule.measure(file).original == art.size()
+  expect OldModule.measure(file).minimum == Dimensions { width: 3, height: 3 }
   expect draw_at(save_with_border(sketch("ab"), 0), 4, 2) == sketch("aabb aabb")
   expect save_with_border(art, 2) fails glue.LibraryError { .. }
 }
@@ -77,7 +78,7 @@ test "a file that breaks the format is refused" {
     strip([(1, 65_535, 1), (0, 1, 1)], "ab"),
   ]
   for file in files {
-    expect OldModule.minimum_size(file) fails glue.LibraryError { .. }
+    expect OldModule.measure(file) fails glue.LibraryError { .. }
   }
 }
 

@@ -46,7 +46,7 @@ pub fn Panel.new(art: Picture, ornament: Picture?, border: Size?) -> Panel {
 
 fn is_mark(pixel: Pixel) -> Bool { (pixel & 0xff) != 0 }
 
-fn stored_lines(axis: [Band]) -> List<Size> {
+pub fn stored_lines(axis: [Band]) -> List<Size> {
   var lines = List<Size>()
   for band in axis {
     lines.append(List.filled_by(band.stored, offset => band.start + offset))

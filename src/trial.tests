@@ -1,0 +1,72 @@
+import ./sketches { sketch }
+
+type Shade = u8 where it < 3
+type Copies = Int where 1 <= it <= 5
+
+// Random pixels seldom repeat, so an axis is generated as motifs, each with a number of copies.
+fn shades_of(motifs: [(List<Shade>, Copies)]) -> List<Shade> {
+  var shades: List<Shade> = [0]
+  for (motif, copies) in motifs.first_items(6) {
+    for _ in 0..copies { shades.extend(motif.first_items(5)) }
+  }
+
+  shades
+}
+
+fn is_fixed_at(axis: [Band], at: Int) -> Bool {
+  axis.filter(band => band.start <= at < band.end).map(band => band.kind) == [:fixed]
+}
+
+test "generated artwork passes, with its ornament in fixed bands" (
+  across: List<(List<Shade>, Copies)>,
+  down: List<(List<Shade>, Copies)>,
+  marks: List<(u8, u8)>,
+  border: Shade?,
+) {
+  (xs, ys) = (shades_of(across), shades_of(down))
+  art = Picture { width: xs.size, rows: ys.map(y => xs.map(x => u32(3 * y + x))) }
+  places = marks.first_items(4).map(((x, y)) => (Int(x) % xs.size, Int(y) % ys.size))
+  var layer = Picture { width: xs.size, rows: ys.map(_ => xs.map(_ => u32(0))) }
+  for (x, y) in places { layer.rows[y][x] = 0xff }
+
+  planned = Panel(art, layer, border.map(width => Size(width)))
+  verify(planned.encode(), planned, art)
+  for (x, y) in places {
+    expect is_fixed_at(planned.columns, x) and is_fixed_at(planned.rows, y)
+  }
+
+  minimum = planned.minimum_size()
+  narrower = Dimensions { ..minimum, width: minimum.width - 1 }
+  shorter = Dimensions { ..minimum, height: minimum.height - 1 }
+  for size in [narrower, shorter] {
+    expect old_module.draw(planned.encode(), size) fails glue.LibraryError { .. }
+  }
+}
+
+const framed = "ab-=-=-=cd efghghghij ||xxxxxx!| ||xxxxxx!| kl------mn op------qr"
+
+test "a file with any byte changed doesn't pass" {
+  art = sketch(framed)
+  planned = Panel(art, none, none)
+  for at in 0..planned.encode().size {
+    var file = planned.encode()
+    file[at] ^= 1
+    expect verify(file, planned, art) fails _
+  }
+}
+
+test "the old writer's file doesn't pass, though it's right at its original size" {
+  art = sketch(framed)
+  file = OldModule.save(art.flat(), 10, 6, 2)
+  expect old_module.draw(file, art.size()) == art
+  expect verify(file, Panel(art, none, 2), art) fails Mismatch.wrong_sizes(_)
+}
+
+test "where the old writer was right, a smaller file draws the same at every size" {
+  art = sketch("a-----b |xxxxx| |xxxxx| |xxxxx| c_____d")
+  (before, after) = (OldModule.save(art.flat(), 7, 5, 1), Panel(art, none, none).encode())
+  expect after.size < before.size
+
+  size = Dimensions { width: each(3..12), height: each(3..8) }
+  expect old_module.draw(after, size) == old_module.draw(before, size)
+}
