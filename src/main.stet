@@ -1,9 +1,12 @@
 // panels pack ARTWORK --out PANEL [--ornament LAYER] [--border PIXELS]
+// panels draw PANEL --out PNG [--width PIXELS] [--height PIXELS]
 import cli
+import glue
 import io
 import system
+import ./old_module { OldModule }
 import ./panel { Panel }
-import ./picture { Picture }
+import ./picture { Dimensions, Picture }
 import ./png_file
 import ./report
 import ./trial
@@ -13,6 +16,7 @@ data Options { command: Command }
 
 type Command =
   | pack(artwork: cli.File, Pack)  // find a PNG's bands, and save it as a panel
+  | draw(panel: cli.File, Draw)    // draw a panel through the old module, as a PNG
 
 data Pack {
   out: cli.File,        // the panel file to write
@@ -20,10 +24,22 @@ data Pack {
   border: Size?,        // keep this much of each edge fixed, and don't guess at the corners
 }
 
+data Draw {
+  out: cli.File,     // the PNG file to write
+  width: PngSide?,   // the width to draw, if not the original
+  height: PngSide?,  // the height to draw, if not the original
+}
+
+type PngSide = Int where 1 <= it <= 0x7fff_ffff
+
 Options is cli.Cli { command as "COMMAND" }
 
 Pack is cli.Cli {
   out as "-o --out PANEL", ornament as "--ornament LAYER", border as "--border PIXELS"
+}
+
+Draw is cli.Cli {
+  out as "-o --out PNG", width as "--width PIXELS", height as "--height PIXELS"
 }
 
 type Failure { message: LogLine }
@@ -47,11 +63,30 @@ fn pack(artwork: cli.File, options: Pack) {
   Console.print(report.describe(planned, art.size(), file.size))
 }
 
+fn draw(source: cli.File, options: Draw) {
+  refuse_to_overwrite(source, options.out)
+  file = io.read(source.path())
+  sizes = OldModule.measure(file) catch e { fail library_failure("{source}", e) }
+
+  size = Dimensions {
+    width: options.width else sizes.original.width,
+    height: options.height else sizes.original.height,
+  }
+
+  png = png_file.encode(old_module.draw(file, size)) catch e {
+    fail library_failure("can't draw {source} (minimum {sizes.minimum}) at {size}", e)
+  }
+
+  io.save(options.out.path(), png)
+}
+
+fn library_failure(subject: LogLine, error: glue.LibraryError) -> Failure {
+  Failure { message: "{subject}: {system.unquoted_line(error.message)}" }
+}
+
 fn read_picture(file: cli.File) -> Picture {
   bytes = io.read(file.path())
-  png_file.decode(bytes) catch e {
-    fail Failure { message: "{file}: {system.unquoted_line(e.message)}" }
-  }
+  png_file.decode(bytes) catch e { fail library_failure("{file}", e) }
 }
 
 fn refuse_to_overwrite(input: cli.File, out: cli.File) {
@@ -63,6 +98,7 @@ fn refuse_to_overwrite(input: cli.File, out: cli.File) {
 fn run(command: Command) {
   match command {
     :pack(artwork, options) => pack(artwork, options)
+    :draw(source, options) => draw(source, options)
   }
 }
 

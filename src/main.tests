@@ -99,3 +99,26 @@ test "whatever fails, the output is the old file or the new one" with scenarios 
 test "two runs with one output act as if one ran after the other" with scenarios {
   with_tool(() => check_concurrent("pack art.png -o out", "pack dot.png -o out"))
 }
+
+test "draw shows a panel at its original size, or at another" with scenarios {
+  with_tool(() => {
+    expect run_command("pack art.png -o panel").exit_code == 0
+    expect run_command("draw panel -o out") == CommandResult {}
+    expect png_file.decode(saved("out")) == sketch(button)
+    expect run_command("draw panel --width 11 --height 3 -o out") == CommandResult {}
+    expect png_file.decode(saved("out")) == sketch("a-=-=-=-=-b |xxxxxxxxx| c---------d")
+  })
+}
+
+test "draw refuses bad input, and saves nothing" with scenarios {
+  with_tool(() => {
+    expect run_command("pack art.png -o panel").exit_code == 0
+    expect run_command("draw panel --width 3 -o out")
+      == refusal("can't draw panel (minimum 4x3) at 3x4: that's below the panel's minimum size")
+    expect run_command("draw notes -o out")
+      == refusal("notes: it isn't a panel file, or it's damaged")
+    expect run_command("draw panel -o panel") == refusal("--out would overwrite panel")
+    expect run_command("draw panel --height 0 -o out").exit_code == 2
+    expect read_file_bytes("out") is none
+  })
+}

@@ -25,6 +25,11 @@ expect_text out 'original size 96x40'
 expect_text out 'repeated every 6'
 expect_text out 'stretched'
 
+# Drawn and packed again, the panel comes out the same.
+expect_exit 0 "$PROGRAM" draw button.panel -o drawn.png
+expect_exit 0 "$PROGRAM" pack drawn.png --ornament button-ornament.png -o again.panel
+cmp button.panel again.panel
+
 ln -s button.png link.png
 expect_exit 1 "$PROGRAM" pack button.png -o link.png
 expect_text err 'would overwrite'
