@@ -1,6 +1,6 @@
 // Divides a picture's columns, or its rows, into fixed, stretched and repeated bands.
 import ./picture { Line }
-import ./runs { Run }
+import ./runs { Run, is_run_of }
 
 pub type Kind = fixed | stretched | repeated
 
@@ -9,17 +9,58 @@ pub data Band { kind: Kind, start: Size, end: Size, stored: Size } where 1 <= st
 
 pub fn Band.length(self) -> Size { @end - @start }
 
+// Each line of 0..size is in exactly one band, and the bands are in order.
+pub spec fn covers(bands: [Band], size: Int) -> Bool {
+  if bands.is_empty() { return size == 0 }
+  bands[0].start == 0
+    and bands[bands.size - 1].end == size
+    and every at in 1..bands.size { bands[at - 1].end == bands[at].start }
+}
+
+// Copies of the band's stored lines give all of its lines, and its kind is true of them.
+pub spec fn is_true_to(band: Band, lines: [Line]) -> Bool {
+  band.end <= lines.size
+    and every at in band.start..band.end {
+      lines[at] == lines[band.start + (at - band.start) % band.stored]
+    }
+    and match band.kind {
+      :fixed => band.stored == band.length()
+      :stretched => band.stored == 1
+      :repeated => band.length() % band.stored == 0
+    }
+}
+
+pub spec fn keeps_fixed(band: Band, pinned: [Bool]) -> Bool {
+  band.kind is :fixed
+    or (band.end <= pinned.size and every at in band.start..band.end { not pinned[at] })
+}
+
 // A line that's true in `ornament` stays fixed. So do the `border` lines at each end, which hold
 // the corners. If there's no border, the corners are guessed.
 pub fn divide(lines: [Line], ornament: [Bool], border: Size?) -> List<Band> {
   require ornament.size == lines.size
+  claim covers(result, lines.size)
+  claim every band in result { is_true_to(band, lines) and keeps_fixed(band, ornament) }
+  claim if border is some(width) {
+    every band in result {
+      band.kind is :fixed or (width <= band.start and band.end <= lines.size - width)
+    }
+  }
 
   size = lines.size
   pinned = List.filled_by(size, at => ornament[at] or is_in_border(at, size, border))
 
   // A thick outline has identical lines too, so a band has to reach past the outer quarter.
   rim = if border is none { size / 4 } else { 0 }
-  fill_with_fixed(choose_flexible(runs.find(lines, pinned), size, rim), size)
+  candidates = runs.find(lines, pinned)
+  flexible = choose_flexible(candidates, size, rim)
+  prove every band in flexible { is_true_to(band, lines) and keeps_fixed(band, pinned) } by {
+    cut_band_is_true(band, candidates, lines, pinned)
+  }
+
+  prove every band in flexible { not pinned[band.start] and not pinned[band.end - 1] }
+
+  fill_with_fixed(flexible, size)
 }
 
 fn is_in_border(at: Size, size: Size, border: Size?) -> Bool {
@@ -28,6 +69,10 @@ fn is_in_border(at: Size, size: Size, border: Size?) -> Bool {
 
 // Picks runs that don't overlap, beginning with those that save the most lines.
 fn choose_flexible(candidates: [Run], size: Size, rim: Size) -> List<Band> {
+  claim every band in result {
+    any run in candidates { is_cut_from(band, run) }
+  }
+
   var chosen = List<Band>(), taken = List.filled(size, false)
   for candidate in candidates.sorted_by(run => (run.period - run.length(), run.period, run.start)) {
     run = free_part(candidate, taken) else continue
@@ -46,6 +91,10 @@ fn choose_flexible(candidates: [Run], size: Size, rim: Size) -> List<Band> {
 
 // Returns the first part of the run that isn't taken, if that still holds its motif twice.
 fn free_part(run: Run, taken: [Bool]) -> Run? {
+  claim if result is some(part) {
+    run.start <= part.start and part.end <= run.end and part.period == run.period
+  }
+
   var start = run.start
   while start < run.end and taken[start] { start += 1 }
   var end = start
@@ -57,6 +106,8 @@ fn free_part(run: Run, taken: [Bool]) -> Run? {
 // A part of a motif at the run's end is left out, so the band ends where its motif does even when
 // it has shrunk to one copy.
 fn flexible_band(run: Run) -> Band {
+  claim is_cut_from(result, run)
+
   Band {
     kind: if run.period == 1 { :stretched } else { :repeated },
     start: run.start,
@@ -67,9 +118,18 @@ fn flexible_band(run: Run) -> Band {
 
 // Puts the flexible bands in order, with a fixed band in each gap.
 fn fill_with_fixed(flexible: [Band], size: Size) -> List<Band> {
+  require every band in flexible { band.end <= size }
+  claim covers(result, size)
+  claim every band in result {
+    flexible.has(band)
+      or (band.kind is :fixed and band.stored == band.length() and band.end <= size)
+  }
+
   by_start = Map.of(flexible, band => (band.start, band))
   var bands = List<Band>(), start = 0
   while start < size {
+    invariant start <= size and covers(bands, start)
+
     var end = start
     while end < size and not by_start.has(end) { end += 1 }
 
@@ -79,4 +139,39 @@ fn fill_with_fixed(flexible: [Band], size: Size) -> List<Band> {
   }
 
   bands
+}
+
+spec fn is_cut_from(band: Band, run: Run) -> Bool {
+  run.start <= band.start
+    and band.end <= run.end
+    and band.stored == run.period
+    and band.length() % band.stored == 0
+    and (band.kind is :repeated or (band.kind is :stretched and band.stored == 1))
+}
+
+proof fn cut_band_is_true(band: Band, candidates: [Run], lines: [Line], pinned: [Bool]) {
+  require every run in candidates { is_run_of(run, lines, pinned) }
+  require any run in candidates { is_cut_from(band, run) }
+  claim is_true_to(band, lines) and keeps_fixed(band, pinned)
+
+  prove every at in band.start..band.end {
+    lines[at] == lines[band.start + (at - band.start) % band.stored]
+  } by {
+    matches_first_copy(band, lines, at)
+  }
+}
+
+// If each copy of a motif matches the one before it, then each matches the first.
+proof fn matches_first_copy(band: Band, lines: [Line], at: Int) {
+  require band.start <= at < band.end <= lines.size
+  require every later in band.start + band.stored..band.end {
+    lines[later] == lines[later - band.stored]
+  }
+
+  claim lines[at] == lines[band.start + (at - band.start) % band.stored]
+
+  if at >= band.start + band.stored {
+    matches_first_copy(band, lines, at - band.stored)
+    prove (at - band.stored - band.start) % band.stored == (at - band.start) % band.stored
+  }
 }

@@ -8,9 +8,18 @@ pub data Run { start: Size, end: Size, period: Size }
 
 pub fn Run.length(self) -> Size { @end - @start }
 
+// The run really does repeat in `lines`, and none of its lines is pinned.
+pub spec fn is_run_of<T: Exact + Equal>(run: Run, lines: [T], pinned: [Bool]) -> Bool {
+  run.end <= lines.size
+    and run.end <= pinned.size
+    and every at in run.start + run.period..run.end { lines[at] == lines[at - run.period] }
+    and every at in run.start..run.end { not pinned[at] }
+}
+
 // Returns each run at its full length and with its shortest period. No run has a pinned line.
 pub fn find(lines: [Line], pinned: [Bool]) -> List<Run> {
   require pinned.size == lines.size
+  claim every run in result { is_run_of(run, lines, pinned) }
 
   ids = line_ids(lines)
   var runs = List<Run>(), spans = Set<(Size, Size)>()
@@ -28,13 +37,23 @@ pub fn find(lines: [Line], pinned: [Bool]) -> List<Run> {
 
 // Names each line by the first one that's identical to it, so that the search compares no pixels.
 fn line_ids(lines: [Line]) -> List<Size> {
+  claim result.size == lines.size
+  claim every at, id in result { id < lines.size and lines[id] == lines[at] }
+
   var first_seen = Map<Line, Size>(), ids = List<Size>()
-  for at, line in lines { ids.push(first_seen.get_or_insert(line, at)) }
+  for at, line in lines {
+    invariant every seen, id in first_seen { id < at and lines[id] == seen }
+    invariant ids.size == at and every done, id in ids { id < at and lines[id] == lines[done] }
+
+    ids.push(first_seen.get_or_insert(line, at))
+  }
+
   ids
 }
 
 fn find_with_period(ids: [Size], pinned: [Bool], period: Size) -> List<Run> {
   require pinned.size == ids.size and period >= 1
+  claim every run in result { is_run_of(run, ids, pinned) }
 
   var runs = List<Run>(), start = 0
   while start + 2 * period <= ids.size {
