@@ -1,6 +1,6 @@
 // Makes a compact panel from artwork, and writes it in the format of legacy/panel.h.
-import ./bands { Band, Kind }
-import ./picture { Dimensions, Picture, Pixel }
+import ./bands { Band, Kind, covers, is_true_to }
+import ./picture { Dimensions, Line, Picture, Pixel }
 
 const max_side = 65_535  // This is the format's PANEL_MAX_SIDE.
 
@@ -25,8 +25,77 @@ Problem is Shown {
   }
 }
 
+// Which stored line panel.h puts at `at`, when the axis has its original length.
+spec fn stored_index(axis: [Band], at: Int) -> Int {
+  last = axis.last() else return 0
+  earlier = axis[..axis.size - 1]
+  if at < last.start { return stored_index(earlier, at) }
+  earlier.sum(band => band.stored) + (at - last.start) % last.stored
+}
+
+spec fn is_fixed(axis: [Band], at: Int) -> Bool {
+  every band in axis {
+    if band.start <= at < band.end { band.kind is :fixed }
+  }
+}
+
 // `ornament` is a layer in which each pixel that isn't fully transparent is a mark.
 pub fn Panel.new(art: Picture, ornament: Picture?, border: Size?) -> Panel {
+  claim succeeds
+    == (1 <= art.width <= 65_535
+      and 1 <= art.rows.size <= 65_535
+      and if ornament is some(layer) {
+        layer.width == art.width and layer.rows.size == art.rows.size
+      })
+
+  claim if succeeds {
+    covers(result.columns, art.width) and covers(result.rows, art.rows.size)
+  }
+
+  // At its original size, the panel gives every pixel of the artwork.
+  claim if succeeds {
+    every y in 0..art.rows.size {
+      every x in 0..art.width {
+        result.stored.rows[stored_index(result.rows, y)][stored_index(result.columns, x)]
+          == art.rows[y][x]
+      }
+    }
+  }
+
+  // A stretched band's columns, or its rows, are identical.
+  claim if succeeds {
+    every band in result.columns {
+      if band.kind is :stretched {
+        every x in band.start..band.end {
+          every row in art.rows { row[x] == row[band.start] }
+        }
+      }
+    }
+  }
+
+  claim if succeeds {
+    every band in result.rows {
+      if band.kind is :stretched {
+        every y in band.start..band.end { art.rows[y] == art.rows[band.start] }
+      }
+    }
+  }
+
+  // A fixed band is stored in full, and a repeated one is whole copies of its motif.
+  claim if succeeds {
+    every band in result.columns { is_true_to(band, art.columns()) }
+      and every band in result.rows { is_true_to(band, art.rows) }
+  }
+
+  // A marked pixel is in a fixed band, both across and down.
+  claim if succeeds and ornament is some(layer) {
+    every y in 0..layer.rows.size {
+      every x in 0..layer.width {
+        if layer.rows[y][x] % 256 != 0 { is_fixed(result.columns, x) and is_fixed(result.rows, y) }
+      }
+    }
+  }
+
   if not (1 <= art.width <= max_side and 1 <= art.rows.size <= max_side) {
     fail Problem.wrong_artwork_size(art.size())
   }
@@ -39,16 +108,29 @@ pub fn Panel.new(art: Picture, ornament: Picture?, border: Size?) -> Panel {
     marked_rows = layer.rows.map(row => row.any(pixel => is_mark(pixel)))
   }
 
-  columns = bands.divide(art.columns(), marked_columns, border)
+  art_columns = art.columns()
+  columns = bands.divide(art_columns, marked_columns, border)
   rows = bands.divide(art.rows, marked_rows, border)
+  prove every x in 0..art.width { is_restored(columns, art_columns, x) } by {
+    line_is_restored(columns, art_columns, art.width, x)
+  }
+
+  prove every y in 0..art.rows.size { is_restored(rows, art.rows, y) } by {
+    line_is_restored(rows, art.rows, art.rows.size, y)
+  }
+
   Panel { columns, rows, stored: art.select(stored_lines(columns), stored_lines(rows)) }
 }
 
 fn is_mark(pixel: Pixel) -> Bool { (pixel & 0xff) != 0 }
 
 pub fn stored_lines(axis: [Band]) -> List<Size> {
+  claim result == kept_lines(axis)
+
   var lines = List<Size>()
-  for band in axis {
+  for at, band in axis {
+    invariant lines == kept_lines(axis[..at])
+
     lines.append(List.filled_by(band.stored, offset => band.start + offset))
   }
 
@@ -82,4 +164,28 @@ table kind_code(kind: Kind) -> u8 {
   :fixed     => 0
   :stretched => 1
   :repeated  => 2
+}
+
+spec fn kept_lines(axis: [Band]) -> [Int] {
+  claim result.size == axis.sum(band => band.stored)
+
+  last = axis.last() else return []
+  kept_lines(axis[..axis.size - 1]) + range_list(last.start, last.start + last.stored)
+}
+
+// The stored line that's drawn at `at` is the same as the artwork's line there.
+spec fn is_restored(axis: [Band], lines: [Line], at: Int) -> Bool {
+  source = kept_lines(axis).get(stored_index(axis, at)) else return false
+  0 <= source <= at < lines.size and lines[source] == lines[at]
+}
+
+proof fn line_is_restored(axis: [Band], lines: [Line], size: Int, at: Int) {
+  require covers(axis, size) and 0 <= at < size
+  require every band in axis { is_true_to(band, lines) }
+  claim is_restored(axis, lines, at)
+
+  last = axis[axis.size - 1]
+  if at < last.start {
+    line_is_restored(axis[..axis.size - 1], lines, last.start, at)
+  }
 }
