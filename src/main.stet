@@ -44,7 +44,13 @@ Draw is cli.Cli {
 
 type Failure { message: LogLine }
 
+// `io.save` replaces a file whole, and nothing else writes.
+claim never uses files except [files.read, io.save]
+
 fn pack(artwork: cli.File, options: Pack) {
+  // The bytes that are saved are those that passed the old module's check.
+  claim before io.save(_, saved, _) { trial.verify(file: saved) returned _ }
+
   refuse_to_overwrite(artwork, options.out)
   art = read_picture(artwork)
   var ornament: Picture? = none
