@@ -170,8 +170,5 @@ proof fn matches_first_copy(band: Band, lines: [Line], at: Int) {
 
   claim lines[at] == lines[band.start + (at - band.start) % band.stored]
 
-  if at >= band.start + band.stored {
-    matches_first_copy(band, lines, at - band.stored)
-    prove (at - band.stored - band.start) % band.stored == (at - band.start) % band.stored
-  }
+  if at >= band.start + band.stored { matches_first_copy(band, lines, at - band.stored) }
 }

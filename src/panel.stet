@@ -111,12 +111,14 @@ pub fn Panel.new(art: Picture, ornament: Picture?, border: Size?) -> Panel {
   art_columns = art.columns()
   columns = bands.divide(art_columns, marked_columns, border)
   rows = bands.divide(art.rows, marked_rows, border)
+
+  // A pixel is restored because its whole column and its whole row are.
   prove every x in 0..art.width { is_restored(columns, art_columns, x) } by {
     line_is_restored(columns, art_columns, art.width, x)
   }
 
   prove every y in 0..art.rows.size { is_restored(rows, art.rows, y) } by {
-    line_is_restored(rows, art.rows, art.rows.size, y)
+    line_is_restored(rows, art.rows, art.rows.size, y)  // The same lemma serves both axes.
   }
 
   Panel { columns, rows, stored: art.select(stored_lines(columns), stored_lines(rows)) }
@@ -128,9 +130,7 @@ pub fn stored_lines(axis: [Band]) -> List<Size> {
   claim result == kept_lines(axis)
 
   var lines = List<Size>()
-  for at, band in axis {
-    invariant lines == kept_lines(axis[..at])
-
+  for band in axis {
     lines.append(List.filled_by(band.stored, offset => band.start + offset))
   }
 

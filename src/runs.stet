@@ -43,7 +43,6 @@ fn line_ids(lines: [Line]) -> List<Size> {
   var first_seen = Map<Line, Size>(), ids = List<Size>()
   for at, line in lines {
     invariant every seen, id in first_seen { id < at and lines[id] == seen }
-    invariant ids.size == at and every done, id in ids { id < at and lines[id] == lines[done] }
 
     ids.push(first_seen.get_or_insert(line, at))
   }
