@@ -13,3 +13,12 @@
 4. The minimum size that I'm told is the smallest at which the old module draws my panel.
 5. No panel is saved until the old module has drawn it correctly.
 6. A run never overwrites its own input, or leaves half a file.
+
+## Other rules
+- Pixels are identical only if all four channels are, so transparent pixels with different hidden colors differ.
+- A band needs at least two identical lines, or two whole copies of a motif. A part of a motif that's left over is fixed.
+- Where runs overlap, the one that saves the most lines wins, then the shorter motif, then the earlier run. The other keeps what's left of it.
+- A band is left fixed if it's less than half as long as the axis's best band.
+- With no `--border`, a band that lies wholly in the outer quarter of its axis is left fixed.
+- A PNG's gamma and color profile are neither applied nor kept, and an animated one gives only its still picture.
+- `--out` replaces an existing file without asking, unless that file is an input.
