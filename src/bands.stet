@@ -24,9 +24,9 @@ pub spec fn is_true_to(band: Band, lines: [Line]) -> Bool {
       lines[at] == lines[band.start + (at - band.start) % band.stored]
     }
     and match band.kind {
-      :fixed => band.stored == band.length()
+      :fixed => band.stored == band.end - band.start
       :stretched => band.stored == 1
-      :repeated => band.length() % band.stored == 0
+      :repeated => (band.end - band.start) % band.stored == 0
     }
 }
 

@@ -30,7 +30,14 @@ pub fn Picture.flat(self) -> List<Pixel> {
 
 pub fn Picture.size(self) -> Dimensions { Dimensions { width: @width, height: @rows.size } }
 
-pub fn Picture.columns(self) -> List<Line> { List.filled_by(@width, x => @rows.map(row => row[x])) }
+pub fn Picture.columns(self) -> List<Line> {
+  claim result.size == @width and every column in result { column.size == @rows.size }
+  claim every x, column in result {
+    every y, pixel in column { pixel == @rows[y][x] }
+  }
+
+  List.filled_by(@width, x => @rows.map(row => row[x]))
+}
 
 // Returns the picture that's made of the columns at `xs` and the rows at `ys`, in that order.
 pub fn Picture.select(self, xs: [Size], ys: [Size]) -> Picture {
