@@ -1,3 +1,4 @@
+import ./models { model_bands_in }
 import ./sketches { all_words, sketch_axis }
 
 // Shows a stretched band as <aaa>, and a repeated one as (abab).
@@ -34,6 +35,21 @@ test "both sides of a central ornament stretch" {
   expect divided("AAAA") == "AAAA"
 }
 
+test "of two runs that overlap, the one that saves more wins, and the other keeps the rest" {
+  expect divided("aaaababab", 0) == "<aaa>(ababab)"
+  expect divided("ababaaaaaa", 0) == "(abab)<aaaaaa>"
+
+  // The repeating run is longer, but it saves three lines and the other saves four.
+  expect divided("bcabcaaaaa", 0) == "bcabc<aaaaa>"
+}
+
+test "a tie goes to the shorter motif, and then to the earlier run" {
+  expect divided("babaaa", 0) == "bab<aaa>"
+  expect divided("aaabab", 0) == "<aaa>bab"
+  expect divided("ababcbc", 0) == "(abab)cbc"
+  expect divided("cbcbaba", 0) == "(cbcb)aba"
+}
+
 test "a short run beside a long one stays fixed" {
   expect divided("[aaaaaa/gg/aaaaaa]") == "[<aaaaaa>/gg/<aaaaaa>]"
   expect divided("[aaaaaa/bbb]") == "[<aaaaaa>/<bbb>]"
@@ -66,4 +82,33 @@ test "every short axis can be rebuilt from its bands, with its ornament fixed" {
 
     expect rebuilt == word
   }
+}
+
+fn expect_the_models_bands(word: Str, border: Size?) {
+  (lines, ornament) = sketch_axis(word)
+  flexible = divide(lines, ornament, border).filter(band => band.kind is not :fixed)
+  expect (word, flexible.map(band => (Int(band.start), Int(band.end), Int(band.stored))))
+    == (word, model_bands_in(word, border))
+  expect flexible.all(band => (band.kind is :stretched) == (band.stored == 1))
+}
+
+test "every short axis has the bands that the rules in NOTES.md choose" {
+  border: Size? = each(none, 0, 2)
+  for word in all_words("ab", 11) + all_words("abc", 8) + all_words("abA", 7) {
+    expect_the_models_bands(word, border)
+  }
+}
+
+type Small = Int where 0 <= it <= 6
+
+test "a longer axis has the bands that the rules in NOTES.md choose" (
+  motifs: List<(List<Small>, Small)>,
+  border: Small?,
+) {
+  var word = "a"
+  for (motif, copies) in motifs.first_items(8) {
+    word.add(motif.first_items(4).map(at => "abcabcA"[at..at + 1]).join("").repeat(copies))
+  }
+
+  expect_the_models_bands(word, border.map(width => Size(width)))
 }
