@@ -39,6 +39,10 @@ spec fn is_fixed(axis: [Band], at: Int) -> Bool {
   }
 }
 
+spec fn has_fixed_ends(axis: [Band], size: Int, border: Int) -> Bool {
+  every at in 0..min(border, size) { is_fixed(axis, at) and is_fixed(axis, size - 1 - at) }
+}
+
 // `ornament` is a layer in which each pixel that isn't fully transparent is a mark.
 pub fn Panel.new(art: Picture, ornament: Picture?, border: Size?) -> Panel {
   claim succeeds
@@ -94,6 +98,12 @@ pub fn Panel.new(art: Picture, ornament: Picture?, border: Size?) -> Panel {
         if layer.rows[y][x] % 256 != 0 { is_fixed(result.columns, x) and is_fixed(result.rows, y) }
       }
     }
+  }
+
+  // So is each line of the border, at all four edges.
+  claim if succeeds and border is some(width) {
+    has_fixed_ends(result.columns, art.width, width)
+      and has_fixed_ends(result.rows, art.rows.size, width)
   }
 
   if not (1 <= art.width <= max_side and 1 <= art.rows.size <= max_side) {

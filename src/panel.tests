@@ -27,6 +27,16 @@ test "a mark pins its column and its row, even in plain artwork" {
   expect panel.rows.map(band => (band.kind, band.end)) == [(:fixed, 1), (:stretched, 3)]
 }
 
+test "a border is fixed at all four edges, even in plain artwork" {
+  art = sketch("aaaaaaa ".repeat(6))
+  panel = Panel(art, none, 2)
+  expect panel.columns.map(band => (band.kind, band.end))
+    == [(:fixed, 2), (:stretched, 5), (:fixed, 7)]
+  expect panel.rows.map(band => (band.kind, band.end))
+    == [(:fixed, 2), (:stretched, 4), (:fixed, 6)]
+  expect Panel(art, none, each(3, 7, 1 << 56)).stored == art
+}
+
 test "lines that differ by one bit aren't identical" {
   art = Picture { width: 2, rows: [[0, u32(1) << each(0..32)]] }
   expect Panel(art, none, none).stored == art
