@@ -1,5 +1,6 @@
 // Makes a compact panel from artwork, and writes it in the format of legacy/panel.h.
 import ./bands { Band, Kind, covers, is_true_to }
+import ./panel_format { is_valid_axis, original_length, smallest_length, stored_length }
 import ./picture { Dimensions, Line, Picture, Pixel }
 
 const max_side = 65_535  // This is the format's PANEL_MAX_SIDE.
@@ -9,6 +10,12 @@ pub type Panel {
   pub readonly rows: List<Band>,
   pub readonly stored: Picture,
 }
+  claim is_valid_axis(@columns) and is_valid_axis(@rows)
+  claim @stored.width == stored_length(@columns) and @stored.rows.size == stored_length(@rows)
+
+  // Nothing is stored that isn't drawn at the smallest size.
+  claim stored_length(@columns) == smallest_length(@columns)
+    and stored_length(@rows) == smallest_length(@rows)
 
 pub type Problem =
   | wrong_artwork_size(Dimensions)
@@ -131,6 +138,8 @@ pub fn Panel.new(art: Picture, ornament: Picture?, border: Size?) -> Panel {
     line_is_restored(rows, art.rows, art.rows.size, y)  // The same lemma serves both axes.
   }
 
+  proof panel_format.lengths_add_up(columns, art.width)
+  proof panel_format.lengths_add_up(rows, art.rows.size)
   Panel { columns, rows, stored: art.select(stored_lines(columns), stored_lines(rows)) }
 }
 
@@ -148,7 +157,15 @@ pub fn stored_lines(axis: [Band]) -> List<Size> {
 }
 
 // Each band can shrink to the lines that are stored for it.
-pub fn Panel.minimum_size(self) -> Dimensions { @stored.size() }
+pub fn Panel.minimum_size(self) -> Dimensions {
+  claim result.width == smallest_length(@columns) and result.height == smallest_length(@rows)
+
+  // The panel never vanishes, and its original size is never too small for it.
+  claim 1 <= result.width <= original_length(@columns)
+    and 1 <= result.height <= original_length(@rows)
+
+  @stored.size()
+}
 
 pub fn Panel.encode(self) -> List<u8> {
   var file = copy "PANL".bytes

@@ -1,9 +1,27 @@
 // Tells the designer what became of their artwork.
 import ./bands { Band }
 import ./panel { Panel }
+import ./panel_format { smallest_length }
 import ./picture { Dimensions }
 
+// The report begins with the artwork's size, and the smallest size that panel.h gives the panel.
+pub spec fn tells_sizes(text: [u8], planned: Panel, original: Dimensions) -> Bool {
+  text.starts_with(
+    "original size "
+      + size_text(original.width, original.height)
+      + ", minimum size "
+      + size_text(smallest_length(planned.columns), smallest_length(planned.rows))
+      + ", "
+  )
+}
+
+spec fn size_text(width: Int, height: Int) -> [u8] {
+  signed_decimal(width) + "x" + signed_decimal(height)
+}
+
 pub fn describe(planned: Panel, original: Dimensions, file_bytes: Size) -> Text {
+  claim tells_sizes(result, planned, original)
+
   var lines: List<Text> = [
     "original size {original}, minimum size {planned.minimum_size()}, {file_bytes} bytes",
   ]
