@@ -1,6 +1,6 @@
 // Makes a compact panel from artwork, and writes it in the format of legacy/panel.h.
 import ./bands { Band, Kind, covers, is_true_to }
-import ./panel_format { is_valid_axis, original_length, smallest_length, stored_length }
+import ./panel_format { original_length, smallest_length, stored_length }
 import ./picture { Dimensions, Line, Picture, Pixel }
 
 const max_side = 65_535  // This is the format's PANEL_MAX_SIDE.
@@ -10,8 +10,7 @@ pub type Panel {
   pub readonly rows: List<Band>,
   pub readonly stored: Picture,
 }
-  claim is_valid_axis(@columns) and is_valid_axis(@rows)
-  claim @stored.width == stored_length(@columns) and @stored.rows.size == stored_length(@rows)
+  claim panel_format.is_valid(@columns, @rows, @stored)
 
   // Nothing is stored that isn't drawn at the smallest size.
   claim stored_length(@columns) == smallest_length(@columns)
@@ -168,23 +167,42 @@ pub fn Panel.minimum_size(self) -> Dimensions {
 }
 
 pub fn Panel.encode(self) -> List<u8> {
+  claim panel_format.reads_as(result, @columns, @rows, @stored)
+  claim never panics  // Every count and length fits in its 16 bits.
+
   var file = copy "PANL".bytes
   put_axis(edit file, @columns)
   put_axis(edit file, @rows)
-  for row in @stored.rows {
-    for pixel in row { file.put_be32(pixel) }
-  }
-
+  put_pixels(edit file, @stored)
   file
 }
 
 fn put_axis(edit file: List<u8>, axis: [Band]) {
+  claim (old file).is_prefix_of(file) and panel_format.reads_as_axis(file[old file.size..], axis)
+
   file.put_be16(u16(axis.size))
-  for band in axis {
-    file.push(kind_code(band.kind))
-    file.put_be16(u16(band.length()))
-    file.put_be16(u16(band.stored))
-  }
+  for band in axis { put_band(edit file, band) }
+}
+
+fn put_band(edit file: List<u8>, band: Band) {
+  claim (old file).is_prefix_of(file) and panel_format.reads_as_band(file[old file.size..], band)
+
+  file.push(kind_code(band.kind))
+  file.put_be16(u16(band.length()))
+  file.put_be16(u16(band.stored))
+}
+
+fn put_pixels(edit file: List<u8>, stored: Picture) {
+  claim (old file).is_prefix_of(file)
+    and panel_format.reads_as_pixels(file[old file.size..], stored)
+
+  for row in stored.rows { put_row(edit file, row) }
+}
+
+fn put_row(edit file: List<u8>, row: Line) {
+  claim (old file).is_prefix_of(file) and panel_format.reads_as_row(file[old file.size..], row)
+
+  for pixel in row { file.put_be32(pixel) }
 }
 
 table kind_code(kind: Kind) -> u8 {

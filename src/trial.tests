@@ -43,6 +43,17 @@ test "generated artwork passes, with its ornament in fixed bands" (
   }
 }
 
+test "counts and lengths that need two bytes reach the old module" {
+  motif = List.filled_by(300, at => u32(at))
+  pairs = List.filled_by(600, at => u32(at / 2))
+  art = Picture { width: 600, rows: pairs.map(y => (motif + motif).map(x => 1000 * y + x)) }
+
+  planned = Panel(art, none, 0)
+  expect planned.columns == [Band { kind: :repeated, start: 0, end: 600, stored: 300 }]
+  expect planned.rows.size == 300
+  verify(planned.encode(), planned, art)
+}
+
 const framed = "ab-=-=-=cd efghghghij ||xxxxxx!| ||xxxxxx!| kl------mn op------qr"
 
 test "a file with any byte changed doesn't pass" {
