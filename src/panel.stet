@@ -1,6 +1,6 @@
 // Makes a compact panel from artwork, and writes it in the format of legacy/panel.h.
 import ./bands { Band, Kind, covers, is_true_to }
-import ./panel_format { original_length, smallest_length, stored_length }
+import ./panel_format { original_length, smallest_length }
 import ./picture { Dimensions, Line, Picture, Pixel }
 
 const max_side = 65_535  // This is the format's PANEL_MAX_SIDE.
@@ -11,10 +11,12 @@ pub type Panel {
   pub readonly stored: Picture,
 }
   claim panel_format.is_valid(@columns, @rows, @stored)
+  claim is_compact(@columns) and is_compact(@rows)
 
-  // Nothing is stored that isn't drawn at the smallest size.
-  claim stored_length(@columns) == smallest_length(@columns)
-    and stored_length(@rows) == smallest_length(@rows)
+// No line is stored that isn't drawn at the smallest size.
+pub spec fn is_compact(axis: [Band]) -> Bool {
+  every band in axis { band.stored == panel_format.smallest_band_length(band) }
+}
 
 pub type Problem =
   | wrong_artwork_size(Dimensions)
@@ -146,6 +148,7 @@ fn is_mark(pixel: Pixel) -> Bool { (pixel & 0xff) != 0 }
 
 pub fn stored_lines(axis: [Band]) -> List<Size> {
   claim result == kept_lines(axis)
+  claim if is_compact(axis) { result == panel_format.lines_when_smallest(axis) }
 
   var lines = List<Size>()
   for band in axis {

@@ -45,12 +45,31 @@ pub spec fn original_length(axis: [Band]) -> Int { axis.sum(band => band.end - b
 pub spec fn stored_length(axis: [Band]) -> Int { axis.sum(band => band.stored) }
 
 // The axis's length when each band has shrunk as far as its kind allows.
-pub spec fn smallest_length(axis: [Band]) -> Int {
-  axis.sum(band => match band.kind {
+pub spec fn smallest_length(axis: [Band]) -> Int { axis.sum(band => smallest_band_length(band)) }
+
+pub spec fn smallest_band_length(band: Band) -> Int {
+  match band.kind {
     :fixed => band.end - band.start
     :stretched => 1
     :repeated => band.stored
-  })
+  }
+}
+
+// The artwork's lines that should be drawn at the smallest length.
+pub spec fn lines_when_smallest(axis: [Band]) -> [Int] {
+  last = axis.last() else return []
+  lines_when_smallest(axis[..axis.size - 1])
+    + range_list(last.start, last.start + smallest_band_length(last))
+}
+
+// The artwork's lines that should be drawn when each band that can grow has twice its length.
+pub spec fn lines_when_doubled(axis: [Band]) -> [Int] {
+  last = axis.last() else return []
+  once = range_list(last.start, last.end)
+  lines_when_doubled(axis[..axis.size - 1]) + match last.kind {
+    :fixed => once
+    :stretched | :repeated => once + once
+  }
 }
 
 // The old module takes any other panel's file for a damaged one.

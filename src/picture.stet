@@ -17,6 +17,10 @@ pub data Picture { width: Size, rows: List<Line> } where every row in rows { row
 // Makes a picture from pixels that are listed a row at a time, as C holds them.
 pub fn Picture.from_flat(size: Dimensions, pixels: [Pixel]) -> Picture {
   require pixels.size == size.width * size.height
+  claim result.width == size.width and result.rows.size == size.height
+  claim every y, row in result.rows {
+    every x, pixel in row { pixels.get(y * size.width + x) == pixel }
+  }
 
   width = size.width
   Picture { width, rows: List.filled_by(size.height, y => copy pixels[y * width..(y + 1) * width]) }

@@ -66,6 +66,55 @@ test "a file with any byte changed doesn't pass" {
   }
 }
 
+const dashed = "a-=-=b |xxxx| |xxxx| c-=-=d"
+
+// At the original size, at the minimum, with the columns doubled, and with the rows doubled.
+const dashed_drawings: List<Text> = [
+  dashed,
+  "a-=b |xx| c-=d",
+  "a-=-=-=-=b |xxxxxxxx| c-=-=-=-=d",
+  "a-=b |xx| |xx| |xx| |xx| c-=d",
+]
+
+test "one wrong pixel in any of the four drawings doesn't pass" {
+  art = sketch(dashed)
+  planned = Panel(art, none, none)
+  wrong = each(0..4)
+  for right in dashed_drawings[..wrong] { OldModule.draw_pixels.answer_next(sketch(right).flat()) }
+
+  drawing = sketch(dashed_drawings[wrong])
+  var pixels = drawing.flat()
+  pixels[each(0..pixels.size)] ^= 1
+  OldModule.draw_pixels.answer_next(pixels)
+
+  size = drawing.size()
+  expect verify(planned.encode(), planned, art) fails Mismatch.wrong_drawing(size)
+}
+
+test "one wrong side in the measured sizes doesn't pass" {
+  art = sketch(dashed)
+  planned = Panel(art, none, none)
+  var sides: List<Size> = [6, 4, 4, 3]
+  sides[each(0..4)] += each(-1, 1)
+  OldModule.measure.answer_next(Sizes {
+    original: Dimensions { width: sides[0], height: sides[1] },
+    minimum: Dimensions { width: sides[2], height: sides[3] },
+  })
+
+  expect verify(planned.encode(), planned, art) fails Mismatch.wrong_sizes(_)
+}
+
+test "a file whose sizes are right, but that stretches the ornament, doesn't pass" {
+  (art, layer, other_layer) = each(("aabb", "..##", "##.."), ("a a b b", ". . # #", "# # . ."))
+  file = Panel(sketch(art), sketch(other_layer), none).encode()
+  expect old_module.draw(file, sketch(art).size()) == sketch(art)
+  expect verify(
+    file,
+    Panel(sketch(art), sketch(layer), none),
+    sketch(art),
+  ) fails Mismatch.wrong_drawing(_)
+}
+
 test "the old writer's file doesn't pass, though it's right at its original size" {
   art = sketch(framed)
   file = OldModule.save(art.flat(), 10, 6, 2)
