@@ -6,6 +6,7 @@ import io
 import system
 import ./old_module { OldModule }
 import ./panel { Panel }
+import ./panel_format
 import ./picture { Dimensions, Picture }
 import ./png_file
 import ./report
@@ -46,10 +47,53 @@ type Failure { message: LogLine }
 
 // `io.save` replaces a file whole, and nothing else writes.
 claim never uses files except [files.read, io.save]
+claim never uses io.save except [pack, draw]
+
+// `image` has the pixels that libpng found in the bytes that were read from `file`.
+spec fn was_read_from(file: cli.File, image: Picture) -> Bool {
+  any io.read(path, _) returned bytes {
+    path == file.path() and png_file.was_decoded_as(bytes, image)
+  }
+}
+
+// These are the artwork, the ornament layer and the border that the user gave.
+spec fn were_given(
+  artwork: cli.File,
+  options: Pack,
+  art: Picture,
+  ornament: Picture?,
+  border: Size?,
+) -> Bool {
+  was_read_from(artwork, art) and border == options.border and match options.ornament {
+    some(file) => ornament is some(layer) and was_read_from(file, layer)
+    none => ornament is none
+  }
+}
 
 fn pack(artwork: cli.File, options: Pack) {
   // The bytes that are saved are those that passed the old module's check.
   claim before io.save(_, saved, _) { trial.verify(file: saved) returned _ }
+
+  // They hold the panel that was planned from the user's inputs, and were checked against those.
+  claim before io.save(_, saved, _) {
+    any Panel.new(given_art, given_ornament, given_border) returned made {
+      were_given(artwork, options, given_art, given_ornament, given_border)
+        and panel_format.reads_as(saved, made.columns, made.rows, made.stored)
+        and trial.verify(saved, made, given_art) returned _
+    }
+  }
+
+  claim before io.save(path, _, _) { path == options.out.path() }
+  claim io.save.calls.size <= 1
+
+  // The sizes that the user is told are those of the panel that has been saved.
+  claim before Console.print(text) {
+    any trial.verify(checked, made, given_art) returned _ {
+      io.save(data: checked) returned _ and report.tells_sizes(text, made, given_art.size())
+    }
+  }
+
+  claim if succeeds { io.save returned _ and Console.print called }
 
   refuse_to_overwrite(artwork, options.out)
   art = read_picture(artwork)
@@ -109,6 +153,15 @@ fn run(command: Command) {
 }
 
 fn main() -> u8 {
+  // `pack` gets the command line as it was read.
+  claim before pack(artwork, pack_options) {
+    any cli.read<Options>(_, _, _, _, _) returned given {
+      identical(given.command, :pack(artwork, pack_options))
+    }
+  }
+
+  claim if result == 0 { pack never failed and draw never failed }
+
   options = cli.read<Options>("panels") catch e { return cli.report(e) }
   run(options.command) catch e {
     return match e {

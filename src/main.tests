@@ -68,6 +68,16 @@ test "pack keeps a border fixed" with scenarios {
   })
 }
 
+test "the saved panel keeps both the ornament and the border when it's drawn wider" with scenarios {
+  with_tool(() => {
+    write_file("strip.png", png_file.encode(sketch("[[[[aaGGbb]]]]")))
+    write_file("gem.png", png_file.encode(sketch("......##......")))
+    expect run_command("pack strip.png --ornament gem.png --border 4 -o out").exit_code == 0
+    expect old_module.draw(saved("out"), Dimensions { width: 20, height: 1 })
+      == sketch("[[[[aaaaaGGbbbbb]]]]")
+  })
+}
+
 test "pack refuses bad input, and saves nothing" with scenarios {
   with_tool(() => {
     expect run_command("pack x -o out") == refusal("\"x\": no such file or folder")

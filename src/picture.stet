@@ -14,13 +14,16 @@ Dimensions is Shown {
 
 pub data Picture { width: Size, rows: List<Line> } where every row in rows { row.size == width }
 
+pub spec fn is_listed_in(image: Picture, size: Dimensions, pixels: [Pixel]) -> Bool {
+  image.width == size.width and image.rows.size == size.height and every y, row in image.rows {
+    every x, pixel in row { pixels.get(y * size.width + x) == pixel }
+  }
+}
+
 // Makes a picture from pixels that are listed a row at a time, as C holds them.
 pub fn Picture.from_flat(size: Dimensions, pixels: [Pixel]) -> Picture {
   require pixels.size == size.width * size.height
-  claim result.width == size.width and result.rows.size == size.height
-  claim every y, row in result.rows {
-    every x, pixel in row { pixels.get(y * size.width + x) == pixel }
-  }
+  claim is_listed_in(result, size, pixels)
 
   width = size.width
   Picture { width, rows: List.filled_by(size.height, y => copy pixels[y * width..(y + 1) * width]) }

@@ -10,7 +10,16 @@ pub port Libpng {
     fails glue.LibraryError
 }
 
+// libpng has read `file`, and `image` has just the pixels that it found.
+pub spec fn was_decoded_as(file: [u8], image: Picture) -> Bool {
+  any Libpng.read_pixels(png) returned found {
+    png == file and picture.is_listed_in(image, found.size, found.pixels)
+  }
+}
+
 pub fn decode(file: [u8]) -> Picture {
+  claim if succeeds { was_decoded_as(file, result) }
+
   decoded = Libpng.read_pixels(file)
   Picture.from_flat(decoded.size, decoded.pixels)
 }
