@@ -45,9 +45,17 @@ Draw is cli.Cli {
 
 type Failure { message: LogLine }
 
-// `io.save` replaces a file whole, and nothing else writes.
-claim never uses files except [files.read, io.save]
+// Files are read and written in no other way, so the claims on these calls cover them all.
+claim never uses files except [io.read, io.is_same_file, io.save]
 claim never uses io.save except [pack, draw]
+
+// A durable save replaces a file whole, even if the power fails.
+claim before io.save(_, _, durable) { durable }
+
+// The output has been found to be a different file from each one that was read.
+claim before io.save(out, _, _) {
+  every io.read(input, _) returned _ { io.is_same_file(input, out) returned false }
+}
 
 // `image` has the pixels that libpng found in the bytes that were read from `file`.
 spec fn was_read_from(file: cli.File, image: Picture) -> Bool {

@@ -106,6 +106,13 @@ test "whatever fails, the output is the old file or the new one" with scenarios 
   with_tool(() => check_all_or_nothing("pack art.png -o notes"))
 }
 
+test "whatever fails, draw's output is the old file or the new one" with scenarios {
+  with_tool(() => {
+    write_file("panel", Panel(sketch(button), none, none).encode())
+    check_all_or_nothing("draw panel -o notes")
+  })
+}
+
 test "two runs with one output act as if one ran after the other" with scenarios {
   with_tool(() => check_concurrent("pack art.png -o out", "pack dot.png -o out"))
 }

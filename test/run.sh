@@ -34,6 +34,11 @@ ln -s button.png link.png
 expect_exit 1 "$PROGRAM" pack button.png -o link.png
 expect_text err 'would overwrite'
 
+ln -s button.panel link.panel
+expect_exit 1 "$PROGRAM" draw link.panel -o button.panel
+expect_text err 'would overwrite'
+cmp button.panel again.panel
+
 expect_exit 1 "$PROGRAM" pack missing.png -o button.panel
 expect_text err 'no such file or folder'
 
