@@ -53,6 +53,9 @@ spec fn has_fixed_ends(axis: [Band], size: Int, border: Int) -> Bool {
 
 // `ornament` is a layer in which each pixel that isn't fully transparent is a mark.
 pub fn Panel.new(art: Picture, ornament: Picture?, border: Size?) -> Panel {
+  // Any artwork that fits the format gets a panel, so the claims below leave none out.
+  claim never panics
+  claim terminates
   claim succeeds
     == (1 <= art.width <= 65_535
       and 1 <= art.rows.size <= 65_535
@@ -216,6 +219,9 @@ table kind_code(kind: Kind) -> u8 {
 
 spec fn kept_lines(axis: [Band]) -> [Int] {
   claim result.size == axis.sum(band => band.stored)
+  claim every line in result {
+    any band in axis { band.start <= line < band.end }
+  }
 
   last = axis.last() else return []
   kept_lines(axis[..axis.size - 1]) + range_list(last.start, last.start + last.stored)
