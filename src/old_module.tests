@@ -9,17 +9,22 @@ fn draw_at(file: [u8], width: Size, height: Size) -> Picture {
   draw(file, Dimensions { width, height })
 }
 
-// A panel one pixel high, written by hand from panel.h. A band is (kind, length, stored).
-fn strip(bands: [(u8, u16, u16)], pixels: Str) -> List<u8> {
-  var file = copy "PANL".bytes
-  file.put_be16(u16(bands.size))
+// An axis, written by hand from panel.h. A band is (kind, length, stored).
+fn axis_bytes(bands: [(u8, u16, u16)]) -> List<u8> {
+  var bytes = List<u8>()
+  bytes.put_be16(u16(bands.size))
   for (kind, length, stored) in bands {
-    file.push(kind)
-    file.put_be16(length)
-    file.put_be16(stored)
+    bytes.push(kind)
+    bytes.put_be16(length)
+    bytes.put_be16(stored)
   }
 
-  file.extend([0, 1, 0, 0, 1, 0, 1])
+  bytes
+}
+
+// A panel one pixel high.
+fn strip(bands: [(u8, u16, u16)], pixels: Str) -> List<u8> {
+  var file = concat(["PANL", axis_bytes(bands), axis_bytes([(0, 1, 1)])])
   for pixel in sketch_line(pixels) { file.put_be32(pixel) }
   file
 }
@@ -54,6 +59,83 @@ test "every width is filled exactly, with each band in its turn" {
   for pixel in sketch_line("[*]") { expect row.count(drawn => drawn == pixel) == 1 }
   row.dedup()
   expect row == sketch_line("[a*bc]")
+}
+
+type KindCode = u8 where it <= 2
+type Lines = u16 where 1 <= it <= 9
+
+fn smallest(band: (u8, u16, u16)) -> Int {
+  if band.0 == 1 { 1 } else { Int(band.2) }
+}
+
+// Each stored pixel has its band's index above its lowest byte, and its place in the band below.
+fn numbered_strip(bands: [(u8, u16, u16)], is_upright: Bool) -> List<u8> {
+  (long, short) = (axis_bytes(bands), axis_bytes([(0, 1, 1)]))
+  var file = if is_upright { concat(["PANL", short, long]) } else { concat(["PANL", long, short]) }
+  for index, (_, _, stored) in bands {
+    for line in 0..stored { file.put_be32(u32(256 * index + line)) }
+  }
+
+  file
+}
+
+// panel.h doesn't say how shares are rounded, so each may be off by less than one line.
+fn expect_drawn_as_specified(bands: [(u8, u16, u16)], drawn: [Pixel]) {
+  change = drawn.size - bands.sum(band => Int(band.1))
+  weights = bands.map(band => {
+    if change < 0 { Int(band.1) - smallest(band) } else if band.0 == 0 { 0 } else { Int(band.1) }
+  })
+
+  parts = drawn.chunks_by(pixel => pixel / 256)
+  expect parts.map(part => Int(part[0] / 256)) == List.filled_by(bands.size, index => Int(index))
+  for index, (kind, length, stored) in bands {
+    lines = parts[index].map(pixel => Int(pixel % 256))
+    expect lines.size >= smallest(bands[index])
+    expect lines == List.filled_by(lines.size, at => {
+      if kind == 1 { at * Int(stored) / lines.size } else { at % Int(stored) }
+    })
+
+    share = lines.size - Int(length)
+    if weights[index] == 0 {
+      expect share == 0
+    } else {
+      expect (share * weights.sum() - change * weights[index]).abs() < weights.sum()
+    }
+  }
+}
+
+test "generated bands are drawn as panel.h says at each size from their minimum, and none below" (
+  shapes: List<(KindCode, Lines, Lines)>,
+  is_upright: Bool,
+) {
+  if shapes.is_empty() { return }
+  bands = shapes.first_items(6).map(((kind, length, stored)) => {
+    (u8(kind), u16(length), u16(if kind == 0 { length } else { min(stored, length) }))
+  })
+
+  file = numbered_strip(bands, is_upright)
+  (original, minimum) = (bands.sum(band => Int(band.1)), bands.sum(band => smallest(band)))
+  expect OldModule.measure(file) == Sizes {
+    original: strip_size(original, is_upright),
+    minimum: strip_size(minimum, is_upright),
+  }
+
+  for length in 0..=3 * original {
+    size = strip_size(length, is_upright)
+    if length < minimum or (length > original and bands.all(band => band.0 == 0)) {
+      expect draw(file, size) fails glue.LibraryError { .. }
+    } else {
+      expect_drawn_as_specified(bands, draw(file, size).flat())
+    }
+  }
+}
+
+fn strip_size(length: Size, is_upright: Bool) -> Dimensions {
+  if is_upright {
+    Dimensions { width: 1, height: length }
+  } else {
+    Dimensions { width: length, height: 1 }
+  }
 }
 
 test "a size that the bands can't make is refused" {
