@@ -4,6 +4,10 @@ import ./sketches { sketch }
 const palette: [u8] = embed "../testdata/png/palette.png"
 const rgb_with_gamma: [u8] = embed "../testdata/png/rgb_with_gamma.png"
 const gray_interlaced: [u8] = embed "../testdata/png/gray_interlaced.png"
+const rgba: [u8] = embed "../testdata/png/rgba.png"
+const gray_with_alpha: [u8] = embed "../testdata/png/gray_with_alpha.png"
+const rgb_with_clear_color: [u8] = embed "../testdata/png/rgb_with_clear_color.png"
+const one_bit_with_clear_color: [u8] = embed "../testdata/png/one_bit_with_clear_color.png"
 const sixteen_bits: [u8] = embed "../testdata/png/sixteen_bits.png"
 const lying_header: [u8] = embed "../testdata/png/lying_header.png"
 
@@ -11,6 +15,14 @@ test "each kind of PNG gives the colors that it holds, unchanged" {
   expect decode(palette).flat() == [0x11223380, 0x445566ff]
   expect decode(rgb_with_gamma).flat() == [0x112233ff, 0x445566ff]
   expect decode(gray_interlaced).flat() == [0x111111ff, 0x222222ff, 0x333333ff, 0x444444ff]
+}
+
+// An ornament layer's marks are its pixels that aren't transparent, so a slip here would lose some.
+test "each way of storing transparency is read exactly" {
+  expect decode(rgba).flat() == [0x11223300, 0x44556601]
+  expect decode(gray_with_alpha).flat() == [0x11111100, 0x22222201]
+  expect decode(rgb_with_clear_color).flat() == [0x11223300, 0x445566ff]
+  expect decode(one_bit_with_clear_color).flat() == [0xffffff00, 0x000000ff]
 }
 
 test "what's written reads back the same" (pixels: [Pixel; 6]) {
