@@ -102,25 +102,10 @@ pub proof fn has_one_reading(
   require reads_as(file, other_columns, other_rows, other_stored)
   claim columns == other_columns and rows == other_rows and stored == other_stored
 
-  prove columns.size == other_columns.size
-
   rows_at = 4 + 2 + 5 * columns.size
   axis_has_one_reading(file[4..rows_at], columns, other_columns)
-  prove rows.size == other_rows.size
   pixels_at = rows_at + 2 + 5 * rows.size
   axis_has_one_reading(file[rows_at..pixels_at], rows, other_rows)
-  prove every y, row in stored.rows { row == other_stored.rows[y] } by {
-    row_has_one_reading(
-      file[pixels_at..][4 * stored.width * y..4 * stored.width * (y + 1)],
-      row,
-      other_stored.rows[y],
-    )
-  }
-}
-
-proof fn row_has_one_reading(bytes: [u8], row: Line, other: Line) {
-  require reads_as_row(bytes, row) and reads_as_row(bytes, other)
-  claim row == other
 }
 
 proof fn axis_has_one_reading(bytes: [u8], axis: [Band], other: [Band]) {
