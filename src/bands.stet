@@ -122,7 +122,7 @@ fn fill_with_fixed(flexible: [Band], size: Size) -> List<Band> {
   claim covers(result, size)
   claim every band in result {
     flexible.has(band)
-      or (band.kind is :fixed and band.stored == band.length() and band.end <= size)
+      or (band.kind is :fixed and band.stored == band.end - band.start and band.end <= size)
   }
 
   by_start = Map.of(flexible, band => (band.start, band))
@@ -145,7 +145,7 @@ spec fn is_cut_from(band: Band, run: Run) -> Bool {
   run.start <= band.start
     and band.end <= run.end
     and band.stored == run.period
-    and band.length() % band.stored == 0
+    and (band.end - band.start) % band.stored == 0
     and (band.kind is :repeated or (band.kind is :stretched and band.stored == 1))
 }
 

@@ -35,7 +35,11 @@ pub fn Picture.flat(self) -> List<Pixel> {
   pixels
 }
 
-pub fn Picture.size(self) -> Dimensions { Dimensions { width: @width, height: @rows.size } }
+pub fn Picture.size(self) -> Dimensions {
+  claim result.width == @width and result.height == @rows.size  // Other claims rest on this.
+
+  Dimensions { width: @width, height: @rows.size }
+}
 
 pub fn Picture.columns(self) -> List<Line> {
   claim result.size == @width and every column in result { column.size == @rows.size }
