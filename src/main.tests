@@ -92,6 +92,23 @@ test "pack refuses bad input, and saves nothing" with scenarios {
   })
 }
 
+test "an option that's given twice is refused, so that neither value is lost" with scenarios {
+  (option, command) = each(
+    ("--ornament", "pack art.png --ornament marks.png --ornament blank.png -o out"),
+    ("--border", "pack art.png --border 2 --border 0 -o out"),
+    ("--out", "pack art.png --out other --out out"),
+    ("--width", "draw panel --width 9 --width 11 -o out"),
+  )
+
+  with_tool(() => {
+    write_file("blank.png", png_file.encode(sketch("........ ".repeat(4))))
+    write_file("panel", Panel(sketch(button), none, none).encode())
+    expect run_command(command)
+      == CommandResult { exit_code: 2, stderr: "panels: {option} was given twice (see --help)\n" }
+    expect read_file_bytes("out") is none
+  })
+}
+
 test "a panel that the old module draws wrongly isn't saved" with scenarios {
   OldModule.draw_pixels.answer_next(List.filled(32, u32(0)))
   with_tool(() => {
