@@ -2,7 +2,7 @@
 
 ## Open questions
 - **What does artwork arrive as?** SPEC.md says only "grids of colored pixels". We take PNG files.
-- **How does a designer mark ornament?** We take a second PNG of the same size, such as the exported ornament layer. Every pixel in it that isn't fully transparent is a mark, whatever its color.
+- **How does a designer mark ornament?** We take a second PNG of the same size, such as the exported ornament layer. Every pixel in it that isn't fully transparent is a mark, whatever its color. We take one layer, and refuse a second. Should several be combined?
 - **What is a corner?** SPEC.md doesn't say, and a thick outline has identical columns too. We guess from where a strip lies, unless the designer gives `--border`.
 - **Are there panel files in use already?** SPEC.md gives no layout, so legacy/panel.h defines one. It holds up to 65,535 pixels a side.
 
@@ -22,3 +22,4 @@
 - With no `--border`, a band that lies wholly in the outer quarter of its axis is left fixed.
 - A PNG's gamma and color profile are neither applied nor kept, and an animated one gives only its still picture.
 - `--out` replaces an existing file without asking, unless that file is an input.
+- An option that's given twice is refused.

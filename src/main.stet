@@ -170,7 +170,7 @@ fn main() -> u8 {
 
   claim if result == 0 { pack never failed and draw never failed }
 
-  options = cli.read<Options>("panels") catch e { return cli.report(e) }
+  options = cli.read<Options>("panels", reject_repeats: true) catch e { return cli.report(e) }
   run(options.command) catch e {
     return match e {
       Failure(failure) => io.report(1, "panels: {failure.message}")
