@@ -1,4 +1,5 @@
 // The files in testdata/png were put together by hand, and not by libpng.
+import ./png_chunks { chunk, png_of, row_stream }
 import ./sketches { sketch }
 
 const palette: [u8] = embed "../testdata/png/palette.png"
@@ -50,4 +51,19 @@ test "a file with a changed bit is refused" {
     file[at] ^= 1
     expect decode(file) fails glue.LibraryError { .. }
   }
+}
+
+test "a file whose transparency or colors would have to be guessed is refused" {
+  colors = chunk("PLTE", [0x11, 0x22, 0x33, 0x44, 0x55, 0x66])
+  (alphas, row) = (chunk("tRNS", [0, 0xff]), chunk("IDAT", row_stream([0, 1])))
+  expect decode(png_of(:palette, 2, [colors, alphas, row])).flat() == [0x11223300, 0x445566ff]
+
+  file = each(
+    png_of(:palette, 2, [colors, chunk("tRNS", [0, 0xff, 0xff]), row]),
+    png_of(:palette, 2, [alphas, colors, row]),
+    png_of(:palette, 2, [colors, row, alphas]),
+    png_of(:palette, 2, [colors, chunk("tRNS", [0xff]), alphas, row]),
+    png_of(:palette, 2, [colors, alphas, chunk("IDAT", row_stream([0, 2]))]),
+  )
+  expect decode(file) fails glue.LibraryError { .. }
 }
