@@ -1,5 +1,5 @@
 // The files in testdata/png were put together by hand, and not by libpng.
-import ./png_chunks { chunk, png_of, row_stream }
+import ./png_chunks { Chunk, ColorType, chunk, png_of, row_stream }
 import ./sketches { sketch }
 
 const palette: [u8] = embed "../testdata/png/palette.png"
@@ -66,4 +66,93 @@ test "a file whose transparency or colors would have to be guessed is refused" {
     png_of(:palette, 2, [colors, alphas, chunk("IDAT", row_stream([0, 2]))]),
   )
   expect decode(file) fails glue.LibraryError { .. }
+}
+
+// Two pixels, of which the first is transparent, and the chunks that hold them. IDAT is last.
+fn two_pixels(color_type: ColorType) -> (List<Pixel>, List<Chunk>) {
+  grays: List<Pixel> = [0x11111100, 0x444444ff]
+  colors: List<Pixel> = [0x11223300, 0x445566ff]
+  rgb: List<u8> = [0x11, 0x22, 0x33, 0x44, 0x55, 0x66]
+  match color_type {
+    :gray => (grays, [chunk("tRNS", [0, 0x11]), row_chunk([0x11, 0x44])])
+    :rgb =>
+      (colors, [chunk("PLTE", rgb), chunk("tRNS", [0, 0x11, 0, 0x22, 0, 0x33]), row_chunk(rgb)])
+    :palette => (colors, [chunk("PLTE", rgb), chunk("tRNS", [0]), row_chunk([0, 1])])
+    :gray_with_alpha => (grays, [row_chunk([0x11, 0, 0x44, 0xff])])
+    :rgba => (colors, [row_chunk([0x11, 0x22, 0x33, 0, 0x44, 0x55, 0x66, 0xff])])
+  }
+}
+
+fn row_chunk(samples: [u8]) -> Chunk { chunk("IDAT", row_stream(samples)) }
+
+// Nothing after `decode` can tell that a pixel is wrong, not even the old module's check.
+fn expect_exact_or_refused(color_type: ColorType, chunks: [Chunk], pixels: [Pixel]) {
+  image = decode(png_of(color_type, pixels.size, chunks)) catch _ { return }
+  expect image.flat() == pixels
+}
+
+test "a misplaced or repeated chunk never changes a pixel" {
+  color_type = each(ColorType.all)
+  (pixels, chunks) = two_pixels(color_type)
+  var changed = copy chunks
+  from = each(0..chunks.size)
+  if each(false, true) { _ = changed.remove(from) }
+  changed.insert(each(0..=changed.size), chunks[from])
+  expect_exact_or_refused(color_type, changed, pixels)
+}
+
+test "a chunk that's too long or too short never changes a pixel" {
+  color_type = each(ColorType.all)
+  (pixels, chunks) = two_pixels(color_type)
+  var changed = copy chunks
+  edit body = changed[each(0..chunks.size)].body
+  size = each(0..body.size + 7)
+  body.grow_to(size, 0xff)
+  body.truncate(size)
+  expect_exact_or_refused(color_type, changed, pixels)
+}
+
+test "damage under a right CRC never changes a pixel, wherever the data is split" {
+  (pixels, chunks) = two_pixels(:rgba)
+  var stream = copy chunks[0].body
+  stream[each(0..stream.size)] ^= 1
+  split = each(0..=stream.size)
+  halves = [chunk("IDAT", stream[..split]), chunk("IDAT", stream[split..])]
+  expect_exact_or_refused(:rgba, halves, pixels)
+}
+
+test "a pixel is read only if its palette has it" {
+  (entries, index) = (each(1, 2, 255, 256), each(0, 1, 2, 254, 255))
+  colors = List.filled_by(3 * entries, at => u8(at / 3))
+  file = png_of(:palette, 1, [chunk("PLTE", colors), row_chunk([u8(index)])])
+  if index < entries {
+    expect decode(file).flat() == [u32(index) * 0x01010100 + 0xff]
+  } else {
+    expect decode(file) fails glue.LibraryError { .. }
+  }
+}
+
+test "a chunk that holds no pixels is ignored, even if it's malformed" {
+  color_type = each(ColorType.all)
+  (pixels, chunks) = two_pixels(color_type)
+  var changed = copy chunks
+  changed.insert(each(0..=chunks.size), chunk(each("iCCP", "gAMA", "zTXt", "acTL"), "nonsense"))
+  expect decode(png_of(color_type, 2, changed)).flat() == pixels
+}
+
+test "oddities that leave no doubt about the pixels are allowed" {
+  (colors, rgba_chunks) = two_pixels(:rgba)
+  stream = rgba_chunks[0].body
+  chunks: List<Chunk> = each(
+    [chunk("tRNS", [0, 0x44, 0, 0x55, 0, 0x66]), chunk("IDAT", stream)],
+    [chunk("IDAT", concat([stream, [0]]))],
+    [row_chunk([0x11, 0x22, 0x33, 0, 0x44, 0x55, 0x66, 0xff, 0])],
+    stream.map(byte => chunk("IDAT", [byte])) + [chunk("IDAT", [])],
+    [chunk("iTXt", List.filled(9_000_000, u8('x'))), chunk("IDAT", stream)],
+  )
+  expect decode(png_of(:rgba, 2, chunks)).flat() == colors
+
+  // Only the low bits of a transparent color count, and gray pixels don't use a palette.
+  grays = [chunk("PLTE", [1, 2, 3]), chunk("tRNS", [0x11, 0x11]), row_chunk([0x11, 0x44])]
+  expect decode(png_of(:gray, 2, grays)).flat() == [0x11111100, 0x444444ff]
 }
