@@ -20,6 +20,7 @@
 - Where runs overlap, the one that saves the most lines wins, then the shorter motif, then the earlier run. The other keeps what's left of it.
 - A band is left fixed if it's less than half as long as the axis's best band.
 - With no `--border`, a band that lies wholly in the outer quarter of its axis is left fixed.
+- A malformed PNG is refused if that leaves any pixel's color or transparency in doubt, even if a viewer shows it.
 - A PNG's gamma and color profile are neither applied nor kept, and an animated one gives only its still picture.
 - `--out` replaces an existing file without asking, unless that file is an input.
 - An option that's given twice is refused.

@@ -22,8 +22,22 @@ static void on_error(png_structp png, const char *message) {
   png_longjmp(png, 1);
 }
 
-// Warnings are about such things as color profiles, which a panel doesn't keep.
-static void on_warning(png_structp png, const char *message) {}
+// These leave no doubt about any pixel.
+static const char *const harmless_warnings[] = {
+    "IDAT: Extra compressed data",
+    "IDAT: Too much image data",
+    "PLTE: ignored in grayscale PNG",
+    "tRNS: invalid with alpha channel",
+    "tRNS chunk has out-of-range samples for bit_depth",
+};
+
+// libpng only warns when it drops a malformed transparency chunk, or finds a wrong checksum late.
+static void on_warning(png_structp png, const char *message) {
+  for (size_t i = 0; i < sizeof harmless_warnings / sizeof *harmless_warnings; i++) {
+    if (strcmp(message, harmless_warnings[i]) == 0) return;
+  }
+  on_error(png, message);
+}
 
 static void on_read(png_structp png, png_bytep data, size_t size) {
   Job *job = png_get_io_ptr(png);
@@ -40,24 +54,55 @@ static void on_write(png_structp png, png_bytep data, size_t size) {
 
 static void on_flush(png_structp png) {}
 
+// Turns the palette indexes at the start of each row into pixels. libpng would do that too, but it
+// makes a pixel black if the palette doesn't have it.
+static void apply_palette(png_structp png, png_infop info, Job *job) {
+  png_colorp colors = NULL;
+  png_bytep alphas = NULL;
+  int color_count = 0, alpha_count = 0;
+  png_get_PLTE(png, info, &colors, &color_count);
+  png_get_tRNS(png, info, &alphas, &alpha_count, NULL);
+
+  for (size_t y = 0; y < job->height; y++) {
+    png_bytep row = (png_bytep)(job->pixels + y * job->width);
+
+    // Going backward, no pixel is written over an index that's still to be read.
+    for (size_t x = job->width; x-- > 0;) {
+      int index = row[x];
+      if (index >= color_count) png_error(png, "it has a pixel that isn't in its palette");
+      png_color color = colors[index];
+      png_byte alpha = index < alpha_count ? alphas[index] : 0xff;
+      memcpy(row + 4 * x, (png_byte[]){color.red, color.green, color.blue, alpha}, 4);
+    }
+  }
+}
+
 static bool read_png(png_structp png, png_infop info, Job *job) {
   if (setjmp(png_jmpbuf(png))) return false;
   png_set_read_fn(png, job, on_read);
   // By default libpng drops a damaged transparency chunk, and carries on.
   png_set_crc_action(png, PNG_CRC_ERROR_QUIT, PNG_CRC_ERROR_QUIT);
+  // Chunks that hold no pixels, such as color profiles, are skipped at any size with no warning.
+  png_set_keep_unknown_chunks(png, PNG_HANDLE_CHUNK_NEVER, NULL, -1);
+  png_set_chunk_malloc_max(png, 0);
   png_read_info(png, info);
   if (png_get_bit_depth(png, info) > 8) png_error(png, "it has 16 bits a channel, and panels have 8");
 
-  png_set_expand(png);
-  png_set_gray_to_rgb(png);
-  png_set_add_alpha(png, 0xff, PNG_FILLER_AFTER);
+  bool has_palette = png_get_color_type(png, info) == PNG_COLOR_TYPE_PALETTE;
+  if (has_palette) {
+    png_set_packing(png);
+  } else {
+    png_set_expand(png);
+    png_set_gray_to_rgb(png);
+    png_set_add_alpha(png, 0xff, PNG_FILLER_AFTER);
+  }
   int passes = png_set_interlace_handling(png);
   png_read_update_info(png, info);
 
   // calloc's pages cost nothing until they're written, so a header that lies wastes no memory.
   job->width = png_get_image_width(png, info);
   job->height = png_get_image_height(png, info);
-  job->pixels = calloc(job->height, png_get_rowbytes(png, info));
+  job->pixels = calloc(job->height, job->width * sizeof *job->pixels);
   if (!job->pixels) png_error(png, "there isn't enough memory");
 
   for (int pass = 0; pass < passes; pass++) {
@@ -65,7 +110,9 @@ static bool read_png(png_structp png, png_infop info, Job *job) {
       png_read_row(png, (png_bytep)(job->pixels + y * job->width), NULL);
     }
   }
-  png_read_end(png, NULL);
+  // Without `info`, libpng wouldn't notice a transparency chunk that comes too late.
+  png_read_end(png, info);
+  if (has_palette) apply_palette(png, info, job);
   return true;
 }
 

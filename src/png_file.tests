@@ -112,13 +112,13 @@ test "a chunk that's too long or too short never changes a pixel" {
   expect_exact_or_refused(color_type, changed, pixels)
 }
 
-test "damage under a right CRC never changes a pixel, wherever the data is split" {
-  (pixels, chunks) = two_pixels(:rgba)
+test "damage under a right CRC is refused, wherever the data is split in two" {
+  (_, chunks) = two_pixels(:rgba)
   var stream = copy chunks[0].body
   stream[each(0..stream.size)] ^= 1
   split = each(0..=stream.size)
   halves = [chunk("IDAT", stream[..split]), chunk("IDAT", stream[split..])]
-  expect_exact_or_refused(:rgba, halves, pixels)
+  expect decode(png_of(:rgba, 2, halves)) fails glue.LibraryError { .. }
 }
 
 test "a pixel is read only if its palette has it" {
