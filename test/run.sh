@@ -44,3 +44,9 @@ expect_text err 'no such file or folder'
 
 expect_exit 0 "$PROGRAM" --help
 expect_text out usage
+
+# A panel that goes to standard output has nothing else mixed into it.
+expect_exit 0 "$PROGRAM" pack button.png --ornament button-ornament.png -o /dev/stdout
+cmp out button.panel
+expect_text err 'original size 96x40'
+"$PROGRAM" pack button.png --ornament button-ornament.png -o /dev/fd/1 2> err | cmp - button.panel
