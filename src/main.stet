@@ -43,6 +43,8 @@ Draw is cli.Cli {
   out as "-o --out PNG", width as "--width PIXELS", height as "--height PIXELS"
 }
 
+const standard_output: Path = "/dev/stdout"
+
 type Failure { message: LogLine }
 
 // Files are read and written in no other way, so the claims on these calls cover them all.
@@ -56,6 +58,9 @@ claim before io.save(_, _, durable) { durable }
 claim before io.save(out, _, _) {
   every io.read(input, _) returned _ { io.is_same_file(input, out) returned false }
 }
+
+// Only the report is printed beside a saved file, so `pack`'s claim on it covers all printing.
+claim never uses Stdout except [pack, cli.read, cli.report]
 
 // `image` has the pixels that libpng found in the bytes that were read from `file`.
 spec fn was_read_from(file: cli.File, image: Picture) -> Bool {
@@ -102,6 +107,12 @@ fn pack(artwork: cli.File, options: Pack) {
   }
 
   claim if succeeds { io.save returned _ and Console.print called }
+
+  // Nothing is printed onto the end of the panel.
+  claim never uses Stdout except [Console.print]
+  claim before Console.print(_) {
+    io.is_same_file(options.out.path(), standard_output) returned false
+  }
 
   refuse_to_overwrite(artwork, options.out)
   art = read_picture(artwork)
