@@ -24,3 +24,4 @@
 - A PNG's gamma and color profile are neither applied nor kept, and an animated one gives only its still picture.
 - `--out` replaces an existing file without asking, unless that file is an input.
 - An option that's given twice is refused.
+- If `pack`'s `--out` is the same file as standard output, the report goes to standard error.

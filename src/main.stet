@@ -83,6 +83,13 @@ spec fn were_given(
   }
 }
 
+// The sizes that the user is told are those of the panel that has been saved.
+spec fn tells_saved_sizes(text: [u8]) -> Bool {
+  any trial.verify(checked, made, given_art) returned _ {
+    io.save(data: checked) returned _ and report.tells_sizes(text, made, given_art.size())
+  }
+}
+
 fn pack(artwork: cli.File, options: Pack) {
   // The bytes that are saved are those that passed the old module's check.
   claim before io.save(_, saved, _) { trial.verify(file: saved) returned _ }
@@ -99,14 +106,11 @@ fn pack(artwork: cli.File, options: Pack) {
   claim before io.save(path, _, _) { path == options.out.path() }
   claim io.save.calls.size <= 1
 
-  // The sizes that the user is told are those of the panel that has been saved.
-  claim before Console.print(text) {
-    any trial.verify(checked, made, given_art) returned _ {
-      io.save(data: checked) returned _ and report.tells_sizes(text, made, given_art.size())
-    }
+  claim before Console.print(text) { tells_saved_sizes(text) }
+  claim before io.print_error(text) { tells_saved_sizes(text) }
+  claim if succeeds {
+    io.save returned _ and (Console.print called or io.print_error called)
   }
-
-  claim if succeeds { io.save returned _ and Console.print called }
 
   // Nothing is printed onto the end of the panel.
   claim never uses Stdout except [Console.print]
@@ -128,8 +132,10 @@ fn pack(artwork: cli.File, options: Pack) {
     fail Failure { message: "the panel failed its check, and wasn't saved: {e}" }
   }
 
+  is_output_taken = io.is_same_file(options.out.path(), standard_output)
   io.save(options.out.path(), file)
-  Console.print(report.describe(planned, art.size(), file.size))
+  summary = report.describe(planned, art.size(), file.size)
+  if is_output_taken { io.print_error(summary) } else { Console.print(summary) }
 }
 
 fn draw(source: cli.File, options: Draw) {
