@@ -17,7 +17,8 @@ pub spec fn covers(bands: [Band], size: Int) -> Bool {
     and every at in 1..bands.size { bands[at - 1].end == bands[at].start }
 }
 
-// Copies of the band's stored lines give all of its lines, and its kind is true of them.
+// Copies of the band's stored lines give all of its lines, and its kind is true of them. Any lines
+// at all are one copy of themselves, so a band that can grow needs two.
 pub spec fn is_true_to(band: Band, lines: [Line]) -> Bool {
   band.end <= lines.size
     and every at in band.start..band.end {
@@ -28,6 +29,7 @@ pub spec fn is_true_to(band: Band, lines: [Line]) -> Bool {
       :stretched => band.stored == 1
       :repeated => (band.end - band.start) % band.stored == 0
     }
+    and (band.kind is :fixed or 2 * band.stored <= band.end - band.start)
 }
 
 pub spec fn keeps_fixed(band: Band, pinned: [Bool]) -> Bool {
@@ -146,6 +148,7 @@ spec fn is_cut_from(band: Band, run: Run) -> Bool {
     and band.end <= run.end
     and band.stored == run.period
     and (band.end - band.start) % band.stored == 0
+    and 2 * band.stored <= band.end - band.start
     and (band.kind is :repeated or (band.kind is :stretched and band.stored == 1))
 }
 

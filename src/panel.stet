@@ -96,7 +96,7 @@ pub fn Panel.new(art: Picture, ornament: Picture?, border: Size?) -> Panel {
     }
   }
 
-  // A fixed band is stored in full, and a repeated one is whole copies of its motif.
+  // A fixed band is stored in full, and a repeated one is two or more whole copies of its motif.
   claim if succeeds {
     every band in result.columns { is_true_to(band, art.columns()) }
       and every band in result.rows { is_true_to(band, art.rows) }
