@@ -3,7 +3,11 @@
 ## Open questions
 - **What does artwork arrive as?** SPEC.md says only "grids of colored pixels". We take PNG files.
 - **How does a designer mark ornament?** We take a second PNG of the same size, such as the exported ornament layer. Every pixel in it that isn't fully transparent is a mark, whatever its color. We take one layer, and refuse a second. Should several be combined?
-- **What is a corner?** SPEC.md doesn't say, and a thick outline has identical columns too. We guess from where a strip lies, unless the designer gives `--border`.
+- **What is a corner?** SPEC.md doesn't say, and a thick outline has identical columns too. We guess from where a strip lies, unless the designer gives `--border`. Should `--border` be required? The guess goes wrong, with no warning, in these rows of pixels:
+  - In `###aa###` the outline stretches, and in `......[aaaaaa]......` the clear margins do, since they reach past the outer quarter.
+  - In `##aaaaaa##aaaaaa##` the divider looks like the outline, so the left edge is part of a repeated band. One pixel wider, it's drawn as `##aaaaaa##aaaaaa###`.
+- **Should a motif win over stretching?** It does if it saves more lines, so the three cells of `[aaaaaaa|aaaaaaa|aaaaaaa]` don't widen equally. The panel gains cells, and one has the wrong width. Marking the dividers as ornament makes the cells stretch.
+- **Should hidden colors count?** They do, so a clear margin with stray colors under it can leave a panel unable to grow. Clearing them would cure that, but the panel would no longer hold the artwork's exact values.
 - **Are there panel files in use already?** SPEC.md gives no layout, so legacy/panel.h defines one. It holds up to 65,535 pixels a side.
 
 ## Rules that must always hold
