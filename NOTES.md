@@ -1,14 +1,8 @@
 # Notes
 
 ## Open questions
-- **What does artwork arrive as?** SPEC.md says only "grids of colored pixels". We take PNG files.
-- **How does a designer mark ornament?** We take a second PNG of the same size, such as the exported ornament layer. Every pixel in it that isn't fully transparent is a mark, whatever its color. We take one layer, and refuse a second. Should several be combined?
-- **What is a corner?** SPEC.md doesn't say, and a thick outline has identical columns too. We guess from where a strip lies, unless the designer gives `--border`. Should `--border` be required? The guess goes wrong, with no warning, in these rows of pixels:
-  - In `###aa###` the outline stretches, and in `......[aaaaaa]......` the clear margins do, since they reach past the outer quarter.
-  - In `##aaaaaa##aaaaaa##` the divider looks like the outline, so the left edge is part of a repeated band. One pixel wider, it's drawn as `##aaaaaa##aaaaaa###`.
-- **Should a motif win over stretching?** It does if it saves more lines, so the three cells of `[aaaaaaa|aaaaaaa|aaaaaaa]` don't widen equally. The panel gains cells, and one has the wrong width. Marking the dividers as ornament makes the cells stretch.
-- **Should hidden colors count?** They do, so a clear margin with stray colors under it can leave a panel unable to grow. Clearing them would cure that, but the panel would no longer hold the artwork's exact values.
-- **Are there panel files in use already?** SPEC.md gives no layout, so legacy/panel.h defines one. It holds up to 65,535 pixels a side.
+- **Should a kit's save replace a symbolic link?** If an output's name in FOLDER is a link, its save fails, since following the link would change a file that should be left alone. FOLDER itself may be a link.
+- **Should a failed save undo the earlier ones?** It doesn't, so FOLDER can then hold a button's new `normal` beside its old `hover`, and the old sizes.csv, until the kit is packed again.
 
 ## Rules that must always hold
 1. Drawn at its original size, my panel matches my artwork pixel for pixel.
@@ -17,15 +11,24 @@
 4. The minimum size that I'm told is the smallest at which the old module draws my panel.
 5. No panel is saved until the old module has drawn it correctly.
 6. A run never overwrites its own input, or leaves half a file.
+7. Drawn at any one size, my button's states line up: each takes every pixel from the same place in its own artwork.
+8. Rules 1 to 6 hold for each state's panel in a kit, with the marks of all its button's layers.
+9. A refused kit changes nothing on disk.
+10. The panel format and the old module's drawing never change, since my customers have them.
 
 ## Other rules
 - Pixels are identical only if all four channels are, so transparent pixels with different hidden colors differ.
+- A button's states share one set of bands. Two lines are identical only if they are in every state, and then the rules below choose the bands. A lone state gives the same bytes as `pack`.
 - A band needs at least two identical lines, or two whole copies of a motif. A part of a motif that's left over is fixed.
 - Where runs overlap, the one that saves the most lines wins, then the shorter motif, then the earlier run. The other keeps what's left of it.
 - A band is left fixed if it's less than half as long as the axis's best band.
-- With no `--border`, a band that lies wholly in the outer quarter of its axis is left fixed.
+- With no border, a band that lies wholly in the outer quarter of its axis is left fixed. Any border, even 0, turns that guess off on both axes.
+- A file that begins with `PANL` is read as a panel, whatever its name, and means its drawing at its original size. Its own bands are ignored.
 - A malformed PNG is refused if that leaves any pixel's color or transparency in doubt, even if a viewer shows it.
 - A PNG's gamma and color profile are neither applied nor kept, and an animated one gives only its still picture.
 - `--out` replaces an existing file without asking, unless that file is an input.
 - An option that's given twice is refused.
 - If `pack`'s `--out` is the same file as standard output, the report goes to standard error.
+- A kit's list is UTF-8, apart from its comments, and may begin with a byte-order mark. `#` begins a comment only at the start of a line.
+- A kit's refusal names the button's line if it has no state, a picture's line if that's unreadable, has the wrong size or would be overwritten, and a state's line if its check fails.
+- A kit's report is printed only after every file has been saved.
