@@ -8,6 +8,7 @@ import ./old_module { OldModule }
 import ./panel { Panel }
 import ./panel_format
 import ./picture { Dimensions, Picture }
+import ./picture_file
 import ./png_file
 import ./report
 import ./trial
@@ -16,12 +17,12 @@ import ./trial
 data Options { command: Command }
 
 type Command =
-  | pack(artwork: cli.File, Pack)  // find a PNG's bands, and save it as a panel
+  | pack(artwork: cli.File, Pack)  // find the bands of a PNG or a panel, and save a new panel
   | draw(panel: cli.File, Draw)    // draw a panel through the old module, as a PNG
 
 data Pack {
   out: cli.File,        // the panel file to write
-  ornament: cli.File?,  // a PNG whose pixels mark ornament, unless they're transparent
+  ornament: cli.File?,  // a picture whose pixels mark ornament, unless they're transparent
   border: Size?,        // keep this much of each edge fixed, and don't guess at the corners
 }
 
@@ -62,10 +63,10 @@ claim before io.save(out, _, _) {
 // Only the report is printed beside a saved file, so `pack`'s claim on it covers all printing.
 claim never uses Stdout except [pack, cli.read, cli.report]
 
-// `image` has the pixels that libpng found in the bytes that were read from `file`.
+// `image` has the pixels that were found in the bytes that were read from `file`.
 spec fn was_read_from(file: cli.File, image: Picture) -> Bool {
   any io.read(path, _) returned bytes {
-    path == file.path() and png_file.was_decoded_as(bytes, image)
+    path == file.path() and picture_file.was_decoded_as(bytes, image)
   }
 }
 
@@ -161,7 +162,7 @@ fn library_failure(subject: LogLine, error: glue.LibraryError) -> Failure {
 
 fn read_picture(file: cli.File) -> Picture {
   bytes = io.read(file.path())
-  png_file.decode(bytes) catch e { fail library_failure("{file}", e) }
+  picture_file.decode(bytes) catch e { fail library_failure("{file}", e) }
 }
 
 fn refuse_to_overwrite(input: cli.File, out: cli.File) {

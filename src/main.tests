@@ -78,6 +78,18 @@ test "the saved panel keeps both the ornament and the border when it's drawn wid
   })
 }
 
+test "pack takes panels as artwork and as ornament, whatever their names" with scenarios {
+  with_tool(() => {
+    for name in ["art.png", "marks.png"] {
+      write_file("old-{name}", OldModule.save(png_file.decode(saved(name)).flat(), 8, 4, 1))
+    }
+
+    from_pngs = run_command("pack art.png --ornament marks.png -o out")
+    expect run_command("pack old-art.png --ornament old-marks.png -o again") == from_pngs
+    expect saved("again") == saved("out")
+  })
+}
+
 test "pack refuses bad input, and saves nothing" with scenarios {
   with_tool(() => {
     expect run_command("pack x -o out") == refusal("\"x\": no such file or folder")

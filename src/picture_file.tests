@@ -1,0 +1,26 @@
+import glue
+import ./panel { Panel }
+import ./picture { Pixel }
+import ./sketches { sketch }
+
+const button = "a-=-=-=b |xxxxxx| |xx..xx| |xx..xx| c------d"
+
+test "a PNG, the old writer's panel and a compact panel all give the same artwork" {
+  art = sketch(button)
+  expect decode(png_file.encode(art)) == art
+  expect decode(OldModule.save(art.flat(), 8, 5, each(0, 1, 2))) == art
+  expect decode(Panel(art, none, none).encode()) == art
+}
+
+test "a panel keeps the hidden colors of its transparent pixels" (pixels: [Pixel; 6]) {
+  expect decode(OldModule.save(pixels, 3, 2, 0)).flat() == pixels[..]
+}
+
+test "a panel that's cut short is refused" {
+  file = Panel(sketch(button), none, none).encode()
+  for size in 4..file.size {
+    expect decode(file[..size]) fails glue.LibraryError {
+      message: "it isn't a panel file, or it's damaged",
+    }
+  }
+}
