@@ -1,5 +1,4 @@
 // Divides a picture's columns, or its rows, into fixed, stretched and repeated bands.
-import ./picture { Line }
 import ./runs { Run, is_run_of }
 
 pub type Kind = fixed | stretched | repeated
@@ -19,7 +18,7 @@ pub spec fn covers(bands: [Band], size: Int) -> Bool {
 
 // Copies of the band's stored lines give all of its lines, and its kind is true of them. Any lines
 // at all are one copy of themselves, so a band that can grow needs two.
-pub spec fn is_true_to(band: Band, lines: [Line]) -> Bool {
+pub spec fn is_true_to<T: Exact + Equal>(band: Band, lines: [T]) -> Bool {
   band.end <= lines.size
     and every at in band.start..band.end {
       lines[at] == lines[band.start + (at - band.start) % band.stored]
@@ -39,7 +38,7 @@ pub spec fn keeps_fixed(band: Band, pinned: [Bool]) -> Bool {
 
 // A line that's true in `ornament` stays fixed. So do the `border` lines at each end, which hold
 // the corners. If there's no border, the corners are guessed.
-pub fn divide(lines: [Line], ornament: [Bool], border: Size?) -> List<Band> {
+pub fn divide<T: Key + Copy>(lines: [T], ornament: [Bool], border: Size?) -> List<Band> {
   require ornament.size == lines.size
   claim covers(result, lines.size)
   claim every band in result { is_true_to(band, lines) and keeps_fixed(band, ornament) }
@@ -152,7 +151,12 @@ spec fn is_cut_from(band: Band, run: Run) -> Bool {
     and (band.kind is :repeated or (band.kind is :stretched and band.stored == 1))
 }
 
-proof fn cut_band_is_true(band: Band, candidates: [Run], lines: [Line], pinned: [Bool]) {
+proof fn cut_band_is_true<T: Exact + Equal>(
+  band: Band,
+  candidates: [Run],
+  lines: [T],
+  pinned: [Bool],
+) {
   require every run in candidates { is_run_of(run, lines, pinned) }
   require any run in candidates { is_cut_from(band, run) }
   claim is_true_to(band, lines) and keeps_fixed(band, pinned)
@@ -165,7 +169,7 @@ proof fn cut_band_is_true(band: Band, candidates: [Run], lines: [Line], pinned: 
 }
 
 // If each copy of a motif matches the one before it, then each matches the first.
-proof fn matches_first_copy(band: Band, lines: [Line], at: Int) {
+proof fn matches_first_copy<T: Exact + Equal>(band: Band, lines: [T], at: Int) {
   require band.start <= at < band.end <= lines.size
   require every later in band.start + band.stored..band.end {
     lines[later] == lines[later - band.stored]

@@ -24,7 +24,7 @@ test "identical lines stretch, and motifs repeat" {
 }
 
 test "an axis with nothing to repeat is one fixed band" {
-  expect divide([], [], none).is_empty()
+  expect divide<Int>([], [], none).is_empty()
   expect divided("a") == "a"
   expect divided("abcdefgh") == "abcdefgh"
 }

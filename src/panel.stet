@@ -51,6 +51,62 @@ spec fn has_fixed_ends(axis: [Band], size: Int, border: Int) -> Bool {
   every at in 0..min(border, size) { is_fixed(axis, at) and is_fixed(axis, size - 1 - at) }
 }
 
+// The rules for a panel that was made from `art`.
+pub spec fn is_panel_of(made: Panel, art: Picture) -> Bool {
+  covers(made.columns, art.width)
+    and covers(made.rows, art.rows.size)
+    and gives_every_pixel(made, art)
+    and stretches_only_identical_lines(made, art)
+    // A fixed band is stored in full, and a repeated one is two or more whole copies of its motif.
+    and every band in made.columns { is_true_to(band, art.columns()) }
+    and every band in made.rows { is_true_to(band, art.rows) }
+}
+
+// At its original size, the panel gives every pixel of the artwork.
+spec fn gives_every_pixel(made: Panel, art: Picture) -> Bool {
+  every y in 0..art.rows.size {
+    every x in 0..art.width {
+      made.stored.rows[stored_index(made.rows, y)][stored_index(made.columns, x)] == art.rows[y][x]
+    }
+  }
+}
+
+spec fn stretches_only_identical_lines(made: Panel, art: Picture) -> Bool {
+  every band in made.columns {
+    if band.kind is :stretched {
+      every x in band.start..band.end {
+        every row in art.rows { row[x] == row[band.start] }
+      }
+    }
+  }
+    and every band in made.rows {
+      if band.kind is :stretched {
+        every y in band.start..band.end { art.rows[y] == art.rows[band.start] }
+      }
+    }
+}
+
+// A marked pixel is in a fixed band, both across and down.
+pub spec fn has_fixed_marks(made: Panel, layer: Picture) -> Bool {
+  every y in 0..layer.rows.size {
+    every x in 0..layer.width {
+      if layer.rows[y][x] % 256 != 0 { is_fixed(made.columns, x) and is_fixed(made.rows, y) }
+    }
+  }
+}
+
+// So is each line of the border, at all four edges.
+pub spec fn has_fixed_border(made: Panel, art: Picture, border: Size) -> Bool {
+  has_fixed_ends(made.columns, art.width, border)
+    and has_fixed_ends(made.rows, art.rows.size, border)
+}
+
+pub fn fits_format(size: Dimensions) -> Bool {
+  claim result == (1 <= size.width <= 65_535 and 1 <= size.height <= 65_535)
+
+  1 <= size.width <= max_side and 1 <= size.height <= max_side
+}
+
 // `ornament` is a layer in which each pixel that isn't fully transparent is a mark.
 pub fn Panel.new(art: Picture, ornament: Picture?, border: Size?) -> Panel {
   // Any artwork that fits the format gets a panel, so the claims below leave none out.
@@ -63,77 +119,79 @@ pub fn Panel.new(art: Picture, ornament: Picture?, border: Size?) -> Panel {
         layer.width == art.width and layer.rows.size == art.rows.size
       })
 
-  claim if succeeds {
-    covers(result.columns, art.width) and covers(result.rows, art.rows.size)
-  }
+  claim if succeeds { is_panel_of(result, art) }
+  claim if succeeds and ornament is some(layer) { has_fixed_marks(result, layer) }
+  claim if succeeds and border is some(width) { has_fixed_border(result, art, width) }
 
-  // At its original size, the panel gives every pixel of the artwork.
-  claim if succeeds {
-    every y in 0..art.rows.size {
-      every x in 0..art.width {
-        result.stored.rows[stored_index(result.rows, y)][stored_index(result.columns, x)]
-          == art.rows[y][x]
-      }
-    }
-  }
+  if not fits_format(art.size()) { fail Problem.wrong_artwork_size(art.size()) }
 
-  // A stretched band's columns, or its rows, are identical.
-  claim if succeeds {
-    every band in result.columns {
-      if band.kind is :stretched {
-        every x in band.start..band.end {
-          every row in art.rows { row[x] == row[band.start] }
-        }
-      }
-    }
-  }
-
-  claim if succeeds {
-    every band in result.rows {
-      if band.kind is :stretched {
-        every y in band.start..band.end { art.rows[y] == art.rows[band.start] }
-      }
-    }
-  }
-
-  // A fixed band is stored in full, and a repeated one is two or more whole copies of its motif.
-  claim if succeeds {
-    every band in result.columns { is_true_to(band, art.columns()) }
-      and every band in result.rows { is_true_to(band, art.rows) }
-  }
-
-  // A marked pixel is in a fixed band, both across and down.
-  claim if succeeds and ornament is some(layer) {
-    every y in 0..layer.rows.size {
-      every x in 0..layer.width {
-        if layer.rows[y][x] % 256 != 0 { is_fixed(result.columns, x) and is_fixed(result.rows, y) }
-      }
-    }
-  }
-
-  // So is each line of the border, at all four edges.
-  claim if succeeds and border is some(width) {
-    has_fixed_ends(result.columns, art.width, width)
-      and has_fixed_ends(result.rows, art.rows.size, width)
-  }
-
-  if not (1 <= art.width <= max_side and 1 <= art.rows.size <= max_side) {
-    fail Problem.wrong_artwork_size(art.size())
-  }
-
-  var marked_columns = List.filled(art.width, false)
-  var marked_rows = List.filled(art.rows.size, false)
+  var layers = List<Picture>()
   if ornament is some(layer) {
     if layer.size() != art.size() { fail Problem.wrong_ornament_size(layer.size(), art.size()) }
-    marked_columns = List.filled_by(layer.width, x => layer.rows.any(row => is_mark(row[x])))
-    marked_rows = layer.rows.map(row => row.any(pixel => is_mark(pixel)))
+    layers.push(layer)
   }
 
-  art_columns = art.columns()
-  columns = bands.divide(art_columns, marked_columns, border)
-  rows = bands.divide(art.rows, marked_rows, border)
+  var panels = in_step([art], layers, border)
+  panels.remove(0)
+}
+
+// Makes a panel for each state of one button. A mark in any layer is ornament in every state.
+pub fn in_step(states: [Picture], layers: [Picture], border: Size?) -> List<Panel> {
+  require states.size >= 1 and fits_format(states[0].size())
+  require every art in states { art.size() == states[0].size() }
+  require every layer in layers { layer.size() == states[0].size() }
+  claim never panics
+  claim terminates
+  claim result.size == states.size
+
+  // Bands alone decide where each drawn pixel comes from, so the states line up at every size.
+  claim every made in result {
+    made.columns == result[0].columns and made.rows == result[0].rows
+  }
+
+  claim every at, made in result { is_panel_of(made, states[at]) }
+  claim every made in result {
+    every layer in layers { has_fixed_marks(made, layer) }
+  }
+
+  claim if border is some(width) {
+    every made in result { has_fixed_border(made, states[0], width) }
+  }
+
+  size = states[0].size()
+  marked_columns =
+    List.filled_by(size.width, x => { layers.any(layer => layer.rows.any(row => is_mark(row[x]))) })
+
+  marked_rows = List.filled_by(size.height, y => {
+    layers.any(layer => layer.rows[y].any(pixel => is_mark(pixel)))
+  })
+
+  // Each line is taken from all the states together, so two are identical only if they are in each.
+  columns = bands.divide(
+    List.filled_by(size.width, x => states.map(art => art.column(x))),
+    marked_columns,
+    border,
+  )
+
+  rows = bands.divide(
+    List.filled_by(size.height, y => states.map(art => copy art.rows[y])),
+    marked_rows,
+    border,
+  )
+
+  states.map(art => cut(art, columns, rows))
+}
+
+// Keeps just the lines of `art` that these bands store.
+fn cut(art: Picture, columns: [Band], rows: [Band]) -> Panel {
+  proved require fits_format(art.size())
+  proved require covers(columns, art.width) and covers(rows, art.rows.size)
+  proved require every band in columns { is_true_to(band, art.columns()) }
+  proved require every band in rows { is_true_to(band, art.rows) }
+  claim result.columns == columns and result.rows == rows and is_panel_of(result, art)
 
   // A pixel is restored because its whole column and its whole row are.
+  spec art_columns = art.columns()
   prove every x in 0..art.width { is_restored(columns, art_columns, x) } by {
     line_is_restored(columns, art_columns, art.width, x)
   }

@@ -1,4 +1,5 @@
-import ./sketches { sketch }
+import ./models { model_bands_in }
+import ./sketches { all_words, sketch }
 
 test "a panel stores each stretched line and each motif once" {
   panel = Panel(sketch("a-=-=-=b |xxxxxx| |xxxxxx| c------d"), none, none)
@@ -47,4 +48,51 @@ test "sizes that don't fit are refused" {
   expect Panel(sketch("a".repeat(65_536)), none, none) fails :wrong_artwork_size(_)
   expect Panel(sketch("a ".repeat(65_536)), none, none) fails :wrong_artwork_size(_)
   expect Panel(Picture { width: 3, rows: [] }, none, none) fails :wrong_artwork_size(_)
+}
+
+// Each is (kind, end, stored).
+fn shape(axis: [Band]) -> List<(Kind, Int, Int)> {
+  axis.map(band => (band.kind, Int(band.end), Int(band.stored)))
+}
+
+test "a motif of 2 in one state and of 3 in another repeats every 6" {
+  panels = in_step([sketch("[ababababababababab]"), sketch("[cdecdecdecdecdecde]")], [], none)
+  expect panels.map(made => made.stored) == [sketch("[ababab]"), sketch("[cdecde]")]
+  for made in panels {
+    expect shape(made.columns) == [(:fixed, 1, 1), (:repeated, 19, 6), (:fixed, 20, 1)]
+  }
+}
+
+test "a detail in any one state is fixed in all of them" {
+  var states = List.filled(3, sketch("aaaaa ".repeat(5)))
+  states[each(0..3)].rows[2][2] = 0
+  for made in in_step(states, [], none) {
+    expect shape(made.columns) == [(:stretched, 2, 1), (:fixed, 3, 1), (:stretched, 5, 1)]
+    expect made.rows == made.columns
+  }
+}
+
+test "a mark in any layer is fixed in every state" {
+  states = [sketch("aaaaaaaa aaaaaaaa aaaaaaaa"), sketch("bbbbbbbb bbbbbbbb bbbbbbbb")]
+  layers = [sketch("..#..... ........ ........"), sketch("........ .....#.. ........")]
+  for made in in_step(states, layers, 0) {
+    expect made.columns.map(band => band.end) == [2, 3, 5, 6, 8]
+    expect shape(made.rows) == [(:fixed, 3, 3)]
+  }
+}
+
+test "two states have the bands that the rules in NOTES.md choose for their pairs of pixels" {
+  border: Size? = each(none, 1)
+  for pairs in all_words("abcd", 6) {
+    first = sketch(pairs.replace("b", "a").replace("d", "c"))
+    second = sketch(pairs.replace("c", "a").replace("d", "b"))
+    upright = [first, second].map(art => Picture { width: 1, rows: art.columns() })
+    axes = in_step([first, second], [], border).map(made => made.columns)
+      + in_step(upright, [], border).map(made => made.rows)
+    for axis in axes {
+      flexible = axis.filter(band => band.kind is not :fixed)
+      expect (pairs, flexible.map(band => (Int(band.start), Int(band.end), Int(band.stored))))
+        == (pairs, model_bands_in(pairs, border))
+    }
+  }
 }

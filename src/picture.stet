@@ -41,13 +41,15 @@ pub fn Picture.size(self) -> Dimensions {
   Dimensions { width: @width, height: @rows.size }
 }
 
+pub fn Picture.column(self, x: Size) -> Line { @rows.map(row => row[x]) }
+
 pub fn Picture.columns(self) -> List<Line> {
   claim result.size == @width and every column in result { column.size == @rows.size }
   claim every x, column in result {
     every y, pixel in column { pixel == @rows[y][x] }
   }
 
-  List.filled_by(@width, x => @rows.map(row => row[x]))
+  List.filled_by(@width, x => @column(x))
 }
 
 // Returns the picture that's made of the columns at `xs` and the rows at `ys`, in that order.

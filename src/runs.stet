@@ -1,5 +1,4 @@
 // Finds where a picture's columns, or its rows, are identical or repeat.
-import ./picture { Line }
 
 // The lines in start..end, each of which is the same as the one that's `period` further on. It
 // holds its motif at least twice. With a period of 1, all of its lines are identical.
@@ -17,7 +16,7 @@ pub spec fn is_run_of<T: Exact + Equal>(run: Run, lines: [T], pinned: [Bool]) ->
 }
 
 // Returns each run at its full length and with its shortest period. No run has a pinned line.
-pub fn find(lines: [Line], pinned: [Bool]) -> List<Run> {
+pub fn find<T: Key + Copy>(lines: [T], pinned: [Bool]) -> List<Run> {
   require pinned.size == lines.size
   claim every run in result { is_run_of(run, lines, pinned) }
 
@@ -36,11 +35,11 @@ pub fn find(lines: [Line], pinned: [Bool]) -> List<Run> {
 }
 
 // Names each line by the first one that's identical to it, so that the search compares no pixels.
-fn line_ids(lines: [Line]) -> List<Size> {
+fn line_ids<T: Key + Copy>(lines: [T]) -> List<Size> {
   claim result.size == lines.size
   claim every at, id in result { id < lines.size and lines[id] == lines[at] }
 
-  var first_seen = Map<Line, Size>(), ids = List<Size>()
+  var first_seen = Map<T, Size>(), ids = List<Size>()
   for at, line in lines {
     invariant every seen, id in first_seen { id < at and lines[id] == seen }
 

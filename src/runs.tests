@@ -7,7 +7,7 @@ fn runs_in(text: Str) -> List<(Int, Int, Int)> {
   find(lines, pinned).map(run => (Int(run.start), Int(run.end), Int(run.period))).sorted()
 }
 
-expect find([], []).is_empty()
+expect find<Int>([], []).is_empty()
 expect runs_in("abc") == []
 expect runs_in("[aaaa]") == [(1, 5, 1)]
 expect runs_in("[abcabcab]") == [(1, 9, 3)]

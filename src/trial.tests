@@ -130,3 +130,48 @@ test "where the old writer was right, a smaller file draws the same at every siz
   size = Dimensions { width: each(3..12), height: each(3..8) }
   expect old_module.draw(after, size) == old_module.draw(before, size)
 }
+
+test "drawn at any one size, generated states take each pixel from the same place" (
+  across: [List<(List<Shade>, Copies)>; 2],
+  down: [List<(List<Shade>, Copies)>; 2],
+  extra: (u8, u8),
+) {
+  // Each state is cut or tiled to the first one's size.
+  (width, height) = (shades_of(across[0]).size, shades_of(down[0]).size)
+  states = List.filled_by(2, state => {
+    (xs, ys) = (shades_of(across[state]), shades_of(down[state]))
+    rows = List.filled_by(height, y => {
+      List.filled_by(width, x => u32(3 * ys[y % ys.size] + xs[x % xs.size]))
+    })
+
+    Picture { width, rows }
+  })
+
+  panels = panel.in_step(states, [], none)
+  for at, made in panels { verify(made.encode(), made, states[at]) }
+
+  minimum = panels[0].minimum_size()
+  size = Dimensions {
+    width: minimum.width + if minimum.width < width { Int(extra.0) } else { 0 },
+    height: minimum.height + if minimum.height < height { Int(extra.1) } else { 0 },
+  }
+
+  places = places_drawn(panels[0], size)
+  for at, made in panels {
+    expect places_drawn(made, size) == places
+    pixels = states[at].flat()
+    expect old_module.draw(made.encode(), size).flat() == places.map(place => pixels[place])
+  }
+}
+
+// Draws the panel with each stored pixel replaced by its place in the artwork.
+fn places_drawn(made: Panel, size: Dimensions) -> List<Pixel> {
+  width = made.columns.sum(band => band.length())
+  var file = made.encode()
+  file.truncate(file.size - 4 * made.stored.flat().size)
+  for y in panel.stored_lines(made.rows) {
+    for x in panel.stored_lines(made.columns) { file.put_be32(u32(y * width + x)) }
+  }
+
+  old_module.draw(file, size).flat()
+}
