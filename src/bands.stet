@@ -8,6 +8,9 @@ pub data Band { kind: Kind, start: Size, end: Size, stored: Size } where 1 <= st
 
 pub fn Band.length(self) -> Size { @end - @start }
 
+// How many lines of a border are at each end of an axis.
+pub data Ends { first: Size, last: Size }
+
 // Each line of 0..size is in exactly one band, and the bands are in order.
 pub spec fn covers(bands: [Band], size: Int) -> Bool {
   if bands.is_empty() { return size == 0 }
@@ -38,13 +41,13 @@ pub spec fn keeps_fixed(band: Band, pinned: [Bool]) -> Bool {
 
 // A line that's true in `ornament` stays fixed. So do the `border` lines at each end, which hold
 // the corners. If there's no border, the corners are guessed.
-pub fn divide<T: Key + Copy>(lines: [T], ornament: [Bool], border: Size?) -> List<Band> {
+pub fn divide<T: Key + Copy>(lines: [T], ornament: [Bool], border: Ends?) -> List<Band> {
   require ornament.size == lines.size
   claim covers(result, lines.size)
   claim every band in result { is_true_to(band, lines) and keeps_fixed(band, ornament) }
-  claim if border is some(width) {
+  claim if border is some(ends) {
     every band in result {
-      band.kind is :fixed or (width <= band.start and band.end <= lines.size - width)
+      band.kind is :fixed or (ends.first <= band.start and band.end <= lines.size - ends.last)
     }
   }
 
@@ -64,8 +67,8 @@ pub fn divide<T: Key + Copy>(lines: [T], ornament: [Bool], border: Size?) -> Lis
   fill_with_fixed(flexible, size)
 }
 
-fn is_in_border(at: Size, size: Size, border: Size?) -> Bool {
-  border is some(width) and (at < width or at >= size - width)
+fn is_in_border(at: Size, size: Size, border: Ends?) -> Bool {
+  border is some(ends) and (at < ends.first or at >= size - ends.last)
 }
 
 // Picks runs that don't overlap, beginning with those that save the most lines.

@@ -1,10 +1,12 @@
 import ./models { model_bands_in }
 import ./sketches { all_words, sketch_axis }
 
+fn equal_ends(border: Size?) -> Ends? { border.map(width => Ends { first: width, last: width }) }
+
 // Shows a stretched band as <aaa>, and a repeated one as (abab).
 fn divided(text: Str, border: Size? = none) -> Text {
   (lines, ornament) = sketch_axis(text)
-  divide(lines, ornament, border)
+  divide(lines, ornament, equal_ends(border))
     .map(band => {
       part = text[band.start..band.end]
       match band.kind {
@@ -73,7 +75,7 @@ test "every short axis can be rebuilt from its bands, with its ornament fixed" {
   for word in all_words("ab", 11) + all_words("abA", 7) {
     (lines, ornament) = sketch_axis(word)
     var rebuilt = ""
-    for band in divide(lines, ornament, border) {
+    for band in divide(lines, ornament, equal_ends(border)) {
       motif = word[band.start..band.start + band.stored]
       if band.kind is :stretched { expect motif.size == 1 }
       if band.kind is not :fixed { expect not motif.contains("A") }
@@ -84,16 +86,17 @@ test "every short axis can be rebuilt from its bands, with its ornament fixed" {
   }
 }
 
-fn expect_the_models_bands(word: Str, border: Size?) {
+fn expect_the_models_bands(word: Str, border: (Size, Size)?) {
   (lines, ornament) = sketch_axis(word)
-  flexible = divide(lines, ornament, border).filter(band => band.kind is not :fixed)
+  ends = border.map(((first, last)) => Ends { first, last })
+  flexible = divide(lines, ornament, ends).filter(band => band.kind is not :fixed)
   expect (word, flexible.map(band => (Int(band.start), Int(band.end), Int(band.stored))))
     == (word, model_bands_in(word, border))
   expect flexible.all(band => (band.kind is :stretched) == (band.stored == 1))
 }
 
 test "every short axis has the bands that the rules in NOTES.md choose" {
-  border: Size? = each(none, 0, 2)
+  border: (Size, Size)? = each(none, (0, 0), (2, 2), (3, 0))
   for word in all_words("ab", 11) + all_words("abc", 8) + all_words("abA", 7) {
     expect_the_models_bands(word, border)
   }
@@ -103,12 +106,12 @@ type Small = Int where 0 <= it <= 6
 
 test "a longer axis has the bands that the rules in NOTES.md choose" (
   motifs: List<(List<Small>, Small)>,
-  border: Small?,
+  border: (Small, Small)?,
 ) {
   var word = "a"
   for (motif, copies) in motifs.first_items(8) {
     word.add(motif.first_items(4).map(at => "abcabcA"[at..at + 1]).join("").repeat(copies))
   }
 
-  expect_the_models_bands(word, border.map(width => Size(width)))
+  expect_the_models_bands(word, border.map(((first, last)) => (Size(first), Size(last))))
 }

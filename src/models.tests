@@ -25,13 +25,14 @@ pub fn model_runs_in(text: Str) -> List<(Int, Int, Int)> {
   found
 }
 
-// Returns the bands that aren't fixed, in order. Each is (start, end, period).
-pub fn model_bands_in(text: Str, border: Size?) -> List<(Int, Int, Int)> {
+// Returns the bands that aren't fixed, in order. Each is (start, end, period). The border is the
+// number of lines at the start, and the number at the end.
+pub fn model_bands_in(text: Str, border: (Size, Size)?) -> List<(Int, Int, Int)> {
   size = text.size
-  edge = border else 0
+  (before, after) = border else (0, 0)
   var pinned = ""
   for at, letter in text.char_list() {
-    pinned.push_char(if at < edge or size - at <= edge { 'X' } else { letter })
+    pinned.push_char(if at < before or size - at <= after { 'X' } else { letter })
   }
 
   var waiting = model_runs_in(pinned), won = Set<Int>(), chosen = List<(Int, Int, Int)>()

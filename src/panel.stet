@@ -1,5 +1,5 @@
 // Makes a compact panel from artwork, and writes it in the format of legacy/panel.h.
-import ./bands { Band, Kind, covers, is_true_to }
+import ./bands { Band, Ends, Kind, covers, is_true_to }
 import ./panel_format { original_length, smallest_length }
 import ./picture { Dimensions, Line, Picture, Pixel }
 
@@ -16,6 +16,18 @@ pub type Panel {
 // No line is stored that isn't drawn at the smallest size.
 pub spec fn is_compact(axis: [Band]) -> Bool {
   every band in axis { band.stored == panel_format.smallest_band_length(band) }
+}
+
+// How many lines are kept fixed at each edge.
+pub data Border { left: Size, top: Size, right: Size, bottom: Size }
+
+pub fn Border.equal(width: Size) -> Border {
+  claim result.left == width
+    and result.top == width
+    and result.right == width
+    and result.bottom == width
+
+  Border { left: width, top: width, right: width, bottom: width }
 }
 
 pub type Problem =
@@ -47,8 +59,10 @@ spec fn is_fixed(axis: [Band], at: Int) -> Bool {
   }
 }
 
-spec fn has_fixed_ends(axis: [Band], size: Int, border: Int) -> Bool {
-  every at in 0..min(border, size) { is_fixed(axis, at) and is_fixed(axis, size - 1 - at) }
+spec fn has_fixed_ends(axis: [Band], size: Int, first: Int, last: Int) -> Bool {
+  every at in 0..size {
+    if at < first or at >= size - last { is_fixed(axis, at) }
+  }
 }
 
 // The rules for a panel that was made from `art`.
@@ -96,9 +110,9 @@ pub spec fn has_fixed_marks(made: Panel, layer: Picture) -> Bool {
 }
 
 // So is each line of the border, at all four edges.
-pub spec fn has_fixed_border(made: Panel, art: Picture, border: Size) -> Bool {
-  has_fixed_ends(made.columns, art.width, border)
-    and has_fixed_ends(made.rows, art.rows.size, border)
+pub spec fn has_fixed_border(made: Panel, art: Picture, border: Border) -> Bool {
+  has_fixed_ends(made.columns, art.width, border.left, border.right)
+    and has_fixed_ends(made.rows, art.rows.size, border.top, border.bottom)
 }
 
 pub fn fits_format(size: Dimensions) -> Bool {
@@ -121,7 +135,7 @@ pub fn Panel.new(art: Picture, ornament: Picture?, border: Size?) -> Panel {
 
   claim if succeeds { is_panel_of(result, art) }
   claim if succeeds and ornament is some(layer) { has_fixed_marks(result, layer) }
-  claim if succeeds and border is some(width) { has_fixed_border(result, art, width) }
+  claim if succeeds and border is some(width) { has_fixed_border(result, art, Border.equal(width)) }
 
   if not fits_format(art.size()) { fail Problem.wrong_artwork_size(art.size()) }
 
@@ -131,12 +145,12 @@ pub fn Panel.new(art: Picture, ornament: Picture?, border: Size?) -> Panel {
     layers.push(layer)
   }
 
-  var panels = in_step([art], layers, border)
+  var panels = in_step([art], layers, border.map(width => Border.equal(width)))
   panels.remove(0)
 }
 
 // Makes a panel for each state of one button. A mark in any layer is ornament in every state.
-pub fn in_step(states: [Picture], layers: [Picture], border: Size?) -> List<Panel> {
+pub fn in_step(states: [Picture], layers: [Picture], border: Border?) -> List<Panel> {
   require states.size >= 1 and fits_format(states[0].size())
   require every art in states { art.size() == states[0].size() }
   require every layer in layers { layer.size() == states[0].size() }
@@ -154,8 +168,8 @@ pub fn in_step(states: [Picture], layers: [Picture], border: Size?) -> List<Pane
     every layer in layers { has_fixed_marks(made, layer) }
   }
 
-  claim if border is some(width) {
-    every made in result { has_fixed_border(made, states[0], width) }
+  claim if border is some(edges) {
+    every made in result { has_fixed_border(made, states[0], edges) }
   }
 
   size = states[0].size()
@@ -170,13 +184,13 @@ pub fn in_step(states: [Picture], layers: [Picture], border: Size?) -> List<Pane
   columns = bands.divide(
     List.filled_by(size.width, x => states.map(art => art.column(x))),
     marked_columns,
-    border,
+    border.map(edges => Ends { first: edges.left, last: edges.right }),
   )
 
   rows = bands.divide(
     List.filled_by(size.height, y => states.map(art => copy art.rows[y])),
     marked_rows,
-    border,
+    border.map(edges => Ends { first: edges.top, last: edges.bottom }),
   )
 
   states.map(art => cut(art, columns, rows))

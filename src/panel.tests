@@ -75,14 +75,26 @@ test "a detail in any one state is fixed in all of them" {
 test "a mark in any layer is fixed in every state" {
   states = [sketch("aaaaaaaa aaaaaaaa aaaaaaaa"), sketch("bbbbbbbb bbbbbbbb bbbbbbbb")]
   layers = [sketch("..#..... ........ ........"), sketch("........ .....#.. ........")]
-  for made in in_step(states, layers, 0) {
+  for made in in_step(states, layers, Border.equal(0)) {
     expect made.columns.map(band => band.end) == [2, 3, 5, 6, 8]
     expect shape(made.rows) == [(:fixed, 3, 3)]
   }
 }
 
+test "each edge of a border has its own width" {
+  made = in_step([sketch("aaaaaaaaa ".repeat(9))], [], Border {
+    left: 1,
+    top: 2,
+    right: 3,
+    bottom: 4,
+  })[0]
+
+  expect shape(made.columns) == [(:fixed, 1, 1), (:stretched, 6, 1), (:fixed, 9, 3)]
+  expect shape(made.rows) == [(:fixed, 2, 2), (:stretched, 5, 1), (:fixed, 9, 4)]
+}
+
 test "two states have the bands that the rules in NOTES.md choose for their pairs of pixels" {
-  border: Size? = each(none, 1)
+  (border, ends): (Border?, (Size, Size)?) = each((none, none), (Border.equal(1), (1, 1)))
   for pairs in all_words("abcd", 6) {
     first = sketch(pairs.replace("b", "a").replace("d", "c"))
     second = sketch(pairs.replace("c", "a").replace("d", "b"))
@@ -92,7 +104,7 @@ test "two states have the bands that the rules in NOTES.md choose for their pair
     for axis in axes {
       flexible = axis.filter(band => band.kind is not :fixed)
       expect (pairs, flexible.map(band => (Int(band.start), Int(band.end), Int(band.stored))))
-        == (pairs, model_bands_in(pairs, border))
+        == (pairs, model_bands_in(pairs, ends))
     }
   }
 }
