@@ -21,6 +21,8 @@ pub data Button { name: Name, states: List<State>, layers: List<Source>, border:
 // Why a kit is refused, and the line that's to blame. Lines are counted from 1.
 pub data Fault { line: Size, reason: LogLine }
 
+pub fn Source.fault(self, take reason: LogLine) -> Fault { Fault { line: @line, reason } }
+
 // A line that's neither blank nor a comment.
 data Entry { line: Size, keyword: Str, rest: Str }
 

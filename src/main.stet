@@ -1,9 +1,12 @@
 // panels pack ARTWORK --out PANEL [--ornament LAYER] [--border PIXELS]
+// panels kit LIST --out FOLDER
 // panels draw PANEL --out PNG [--width PIXELS] [--height PIXELS]
 import cli
 import glue
 import io
 import system
+import ./kit
+import ./kit_list
 import ./old_module { OldModule }
 import ./panel { Panel }
 import ./panel_format
@@ -18,12 +21,17 @@ data Options { command: Command }
 
 type Command =
   | pack(artwork: cli.File, Pack)  // find the bands of a PNG or a panel, and save a new panel
+  | kit(list: cli.File, Kit)       // pack each button in a list, with its states in step
   | draw(panel: cli.File, Draw)    // draw a panel through the old module, as a PNG
 
 data Pack {
   out: cli.File,        // the panel file to write
   ornament: cli.File?,  // a picture whose pixels mark ornament, unless they're transparent
   border: Size?,        // keep this much of each edge fixed, and don't guess at the corners
+}
+
+data Kit {
+  out: cli.File,  // the folder to save the panels in
 }
 
 data Draw {
@@ -40,6 +48,8 @@ Pack is cli.Cli {
   out as "-o --out PANEL", ornament as "--ornament LAYER", border as "--border PIXELS"
 }
 
+Kit is cli.Cli { out as "-o --out FOLDER" }
+
 Draw is cli.Cli {
   out as "-o --out PNG", width as "--width PIXELS", height as "--height PIXELS"
 }
@@ -49,8 +59,9 @@ const standard_output: Path = "/dev/stdout"
 type Failure { message: LogLine }
 
 // Files are read and written in no other way, so the claims on these calls cover them all.
-claim never uses files except [io.read, io.is_same_file, io.save]
-claim never uses io.save except [pack, draw]
+claim never uses files except [io.read, io.is_same_file, io.stat, io.make_folders, io.save]
+claim never uses io.save except [pack, kit.pack, draw]
+claim never uses io.make_folders except [kit.pack]
 
 // A durable save replaces a file whole, even if the power fails.
 claim before io.save(_, _, durable) { durable }
@@ -60,8 +71,8 @@ claim before io.save(out, _, _) {
   every io.read(input, _) returned _ { io.is_same_file(input, out) returned false }
 }
 
-// Only the report is printed beside a saved file, so `pack`'s claim on it covers all printing.
-claim never uses Stdout except [pack, cli.read, cli.report]
+// Only reports are printed beside a saved file, so the claims on them cover all printing.
+claim never uses Stdout except [pack, kit.pack, cli.read, cli.report]
 
 // `image` has the pixels that were found in the bytes that were read from `file`.
 spec fn was_read_from(file: cli.File, image: Picture) -> Bool {
@@ -174,6 +185,7 @@ fn refuse_to_overwrite(input: cli.File, out: cli.File) {
 fn run(command: Command) {
   match command {
     :pack(artwork, options) => pack(artwork, options)
+    :kit(list, options) => kit.pack(list, options.out.path())
     :draw(source, options) => draw(source, options)
   }
 }
@@ -186,12 +198,16 @@ fn main() -> u8 {
     }
   }
 
-  claim if result == 0 { pack never failed and draw never failed }
+  claim if result == 0 {
+    pack never failed and kit.pack never failed and draw never failed
+  }
 
   options = cli.read<Options>("panels", reject_repeats: true) catch e { return cli.report(e) }
   run(options.command) catch e {
     return match e {
       Failure(failure) => io.report(1, "panels: {failure.message}")
+      kit.Refusal(refusal) => io.report(1, "panels: {refusal.message}")
+      kit_list.Fault(fault) => io.report(1, "panels: line {fault.line}: {fault.reason}")
       io.Error(error) => io.report(1, "panels: {error}")
     }
   }

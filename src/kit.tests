@@ -1,0 +1,245 @@
+// These tests run the real main, with the real C code, on a simulated machine.
+import server/scenarios { CommandResult, main_host, read_file_bytes, run_command, write_file }
+import ./main
+import ./old_module { OldModule }
+import ./png_file
+import ./sketches { sketch }
+
+const plain_row = "|bbbbbbbbbbbbbbbb| "
+const normal = "<=======GG=======> {"|aaaaaaaaaaaaaaaa| ".repeat(6)} (----------------)"
+const hover = "<=======GG=======> |b*+bbbbbbbbbbbbb| {plain_row.repeat(5)} (----------------)"
+const gem = "........GG........ {".................. ".repeat(7)}"
+
+// The old writer's panel of a sketch.
+fn old_panel(text: Str, border: u32 = 0) -> List<u8> {
+  art = sketch(text)
+  OldModule.save(art.flat(), u32(art.width), u32(art.rows.size), border)
+}
+
+fn with_list(list: Str, scene: fn()) {
+  (normal_file, hover_file) = (old_panel(normal, 1), old_panel(hover, 1))
+  (gem_file, tick_file) = (old_panel(gem, 1), old_panel("ab cd"))
+  files: List<(Str, [u8])> = [
+    ("kit.txt", list),
+    ("normal.old", normal_file),
+    ("hover.old", hover_file),
+    ("gem.old", gem_file),
+    ("tick.old", tick_file),
+  ]
+  scenarios.run(main.main, autostart: false, files: files, scene)
+}
+
+fn saved(name: Str) -> List<u8> { read_file_bytes(name) else panic("{name} wasn't saved") }
+
+fn disk_changes() -> Int { main_host().edit_disk(disk => disk.changes_tried) }
+
+// The kit has to be refused without so much as trying to change the disk.
+fn expect_refusal(message: Str, command: Str = "kit kit.txt -o out") {
+  before = disk_changes()
+  expect run_command(command) == CommandResult { exit_code: 1, stderr: "panels: {message}\n" }
+  expect disk_changes() == before
+}
+
+const ok_list = "button ok\nstate normal normal.old\nstate hover hover.old\nornament gem.old\n"
+
+test "a button's states share their bands, so its gem doesn't jump" with scenarios {
+  together = """
+    ok: normal, hover
+    original size 18x8, minimum size 9x4, 192 bytes
+    columns
+      0-3         fixed
+      4-7         stretched
+      8-9         fixed
+      10-16       stretched
+      17          fixed
+    rows
+      0-1         fixed
+      2-6         stretched
+      7           fixed
+
+    """
+  alone = """
+    original size 18x8, minimum size 6x3, 120 bytes
+    columns
+      0           fixed
+      1-7         stretched
+      8-9         fixed
+      10-16       stretched
+      17          fixed
+    rows
+      0           fixed
+      1-6         stretched
+      7           fixed
+
+    """
+  with_list(ok_list, () => {
+    expect run_command("kit kit.txt --out out") == CommandResult { stdout: together }
+    for (name, art) in [("normal", normal), ("hover", hover)] {
+      file = saved("out/ok.{name}.panel")
+      expect picture_file.decode(file) == sketch(art)
+      expect old_module.draw(file, Dimensions { width: 29, height: 4 }).rows[0]
+        == sketch("<===========GG==============>").rows[0]
+    }
+
+    expect_refusal(
+      "can't draw out/ok.normal.panel (minimum 9x4) at 8x8: that's below the panel's minimum size",
+      "draw out/ok.normal.panel --width 8 -o small.png",
+    )
+
+    expect run_command("pack out/ok.normal.panel --ornament gem.old -o alone.panel")
+      == CommandResult { stdout: alone }
+  })
+}
+
+test "each button is packed in order, from paths beside the list" with scenarios {
+  list = "# My kit\r\n\r\nbutton rope\r\n\tborder 0\r\n\tstate on art/rope on.old\r\n"
+    + "\tstate off   art/rope off.old  \r\nbutton card_2\r\n  ornament art/left.old\r\n"
+    + "  state normal art/card.old\r\n  border 2 1 3 0\r\n  ornament art/right.old\r\n"
+    + "button tick-box\r\n  state on art/tick.old"
+  expected = """
+    rope: on, off
+    original size 20x2, minimum size 8x1, 60 bytes
+    columns
+      0           fixed
+      1-18        repeated every 6
+      19          fixed
+    rows
+      0-1         stretched
+    card_2: normal
+    original size 16x8, minimum size 10x4, 223 bytes
+    columns
+      0-1         fixed
+      2-5         stretched
+      6           fixed
+      7-9         stretched
+      10          fixed
+      11-12       stretched
+      13-15       fixed
+    rows
+      0           fixed
+      1-3         stretched
+      4           fixed
+      5-7         stretched
+    tick-box: on
+    original size 2x2, minimum size 2x2, 34 bytes
+    columns (nothing stretches or repeats, so the width can't change)
+      0-1         fixed
+    rows (nothing stretches or repeats, so the height can't change)
+      0-1         fixed
+
+    """
+  clear = "................ "
+  with_list("", () => {
+    write_file("work/kit.txt", list)
+    write_file("work/art/rope on.old", old_panel("[ababababababababab] ".repeat(2)))
+    write_file("work/art/rope off.old", old_panel("[cdecdecdecdecdecde] ".repeat(2)))
+    write_file("work/art/card.old", old_panel("aaaaaaaaaaaaaaaa ".repeat(8), 1))
+    for (name, row) in [("left", "......m........."), ("right", "..........m.....")] {
+      write_file("work/art/{name}.old", old_panel("{clear.repeat(4)}{row} {clear.repeat(3)}", 1))
+    }
+
+    write_file("work/art/tick.old", old_panel("ab cd"))
+    expect run_command("kit work/kit.txt -o ship/v1") == CommandResult { stdout: expected }
+    expect picture_file.decode(saved("ship/v1/rope.off.panel")).rows[1]
+      == sketch("[cdecdecdecdecdecde]").rows[0]
+    expect picture_file.decode(saved("ship/v1/tick-box.on.panel")) == sketch("ab cd")
+  })
+}
+
+test "a lone state gives the same bytes and report as pack" with scenarios {
+  (lines, options) = each(
+    ("", ""),
+    ("border 3", "--border 3"),
+    ("ornament ../gem.old\nborder 2 2 2 2", "--ornament gem.old --border 2"),
+  )
+
+  with_list("", () => {
+    write_file("hover.png", png_file.encode(sketch(hover)))
+    write_file("work/kit.txt", "button ok\nstate on /here/hover.png\n{lines}")
+    alone = run_command("pack hover.png {options} -o alone").stdout
+    expect run_command("kit work/kit.txt -o out") == CommandResult { stdout: "ok: on\n{alone}" }
+    expect saved("out/ok.on.panel") == saved("alone")
+  })
+}
+
+test "a kit replaces files of its own names, and leaves others alone" with scenarios {
+  with_list(ok_list, () => {
+    for name in ["ok.hover.panel", "ok.pressed.panel"] { write_file("out/{name}", "old") }
+    expect run_command("kit kit.txt -o out").exit_code == 0
+    expect picture_file.decode(saved("out/ok.hover.panel")) == sketch(hover)
+    expect saved("out/ok.pressed.panel") == "old".bytes
+  })
+}
+
+test "however late its fault, a refused kit prints nothing and changes nothing" with scenarios {
+  (lines, message) = each(
+    (
+      "state normal normal.old\nstate hover tick.old",
+      "line 6: the picture is 2x2, but the button's first state is 18x8",
+    ),
+    (
+      "ornament normal.old\nstate on tick.old",
+      "line 5: the picture is 18x8, but the button's first state is 2x2",
+    ),
+    (
+      "state on normal.old\n# Again\nstate on hover.old",
+      "line 7: the button already has a state on",
+    ),
+    ("state on tick.old\nornament x", "line 6: \"./x\": no such file or folder"),
+    ("state on kit.txt", "line 5: can't read kit.txt: it isn't a PNG file"),
+    ("state on cut.old", "line 5: can't read cut.old: it isn't a panel file, or it's damaged"),
+    (
+      "state on wide.png",
+      "line 5: the artwork is 65536x1, but a panel's sides are from 1 to 65535 pixels",
+    ),
+    ("ornament gem.old", "line 4: the button cancel has no state"),
+  )
+
+  with_list("button ok\nstate normal normal.old\n\nbutton cancel\n{lines}\n", () => {
+    write_file("cut.old", "PANL")
+    write_file("wide.png", png_file.encode(sketch("a".repeat(65_536))))
+    expect_refusal(message)
+    expect_refusal(
+      "\"out/ok.normal.panel\": no such file or folder",
+      "draw out/ok.normal.panel -o ok.png",
+    )
+  })
+}
+
+test "a list that's unreadable, or has no button, is refused" with scenarios {
+  with_list("# Nothing yet\n", () => {
+    expect_refusal("the list has no button")
+    expect_refusal("\"x\": no such file or folder", "kit x -o out")
+  })
+}
+
+test "if the last state fails its check, nothing is saved" with scenarios {
+  tick = sketch("ab cd")
+  png = png_file.encode(tick)
+  for _ in 0..8 { OldModule.draw_pixels.answer_next(tick.flat()) }
+  OldModule.draw_pixels.answer_next(List.filled(4, u32(0)))
+  with_list("button a\nstate on t.png\nbutton b\nstate on t.png\nstate off t.png", () => {
+    write_file("t.png", png)
+    expect_refusal(
+      "line 5: the panel failed its check, and nothing was saved: the old module draws it wrongly at 2x2"
+    )
+  })
+}
+
+test "an output that's the list or any of its pictures is refused" with scenarios {
+  list = "button ok\nstate normal normal.old\nbutton cancel\n"
+  with_list("", () => {
+    write_file("out/ok.normal.panel", old_panel(hover, 1))
+    for (line, lines) in [(4, "state normal"), (5, "state on hover.old\nornament")] {
+      for path in ["out/ok.normal.panel", "/here/out/../out/ok.normal.panel"] {
+        write_file("kit.txt", "{list}{lines} {path}\n")
+        expect_refusal("line {line}: --out would overwrite {path}")
+      }
+    }
+
+    write_file("kit.txt", ok_list)
+    expect_refusal("--out would overwrite the list", "kit kit.txt -o kit.txt")
+    write_file("ok.hover.panel", ok_list)
+    expect_refusal("--out would overwrite the list", "kit ok.hover.panel -o .")
+  })
+}
