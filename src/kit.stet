@@ -9,13 +9,15 @@ import ./picture_file
 import ./report
 import ./trial
 
+const sizes_name = "sizes.csv"
+
 pub table Refusal | message: LogLine {
   no_button       | "the list has no button"
   overwrites_list | "--out would overwrite the list"
 }
 
-// A button that's ready to save, with a file for each of its states.
-data Packed { files: List<List<u8>>, summary: Text }
+// A button that's ready to save, with a file and a line of sizes.csv for each of its states.
+data Packed { files: List<List<u8>>, sizes: List<Text>, summary: Text }
 
 // A file's device and inode, which are the same by whatever name it's reached.
 type Identity = (Int, Int)
@@ -33,6 +35,8 @@ pub fn pack(list: cli.File, folder: Path) {
     }
   }
 
+  sizes = report.sizes_header + packed.map(button => button.sizes.join("")).join("")
+  io.save(output_path(folder, sizes_name), sizes)
   for button in packed { Console.print(button.summary) }
 }
 
@@ -52,6 +56,7 @@ fn picture_path(list: cli.File, source: Source) -> Path {
 fn refuse_to_overwrite(list: cli.File, buttons: [Button], folder: Path) {
   var outputs = Set<Identity>()
   add_output(edit outputs, folder)
+  add_output(edit outputs, output_path(folder, sizes_name))
   for button in buttons {
     for state in button.states {
       add_output(edit outputs, output_path(folder, panel_name(button.name, state.name)))
@@ -84,19 +89,21 @@ fn pack_button(list: cli.File, button: Button) -> Packed {
   layers = button.layers.map(source => read_matching(list, source, size))
 
   panels = panel.in_step(states, layers, button.border)
-  var files = List<List<u8>>()
+  var files = List<List<u8>>(), sizes = List<Text>()
   for at, planned in panels {
+    state = button.states[at]
     file = planned.encode()
     trial.verify(file, planned, states[at]) catch e {
-      fail button.states[at].source.fault("the panel failed its check, and nothing was saved: {e}")
+      fail state.source.fault("the panel failed its check, and nothing was saved: {e}")
     }
 
     files.push(file)
+    sizes.push(report.sizes_line(panel_name(button.name, state.name), planned, size))
   }
 
   state_names = button.states.map(state => state.name[..]).join(", ")
   summary = "{button.name}: {state_names}\n{report.describe(panels[0], size, files[0].size)}"
-  Packed { files, summary }
+  Packed { files, sizes, summary }
 }
 
 fn read_matching(list: cli.File, source: Source, size: Dimensions) -> Picture {

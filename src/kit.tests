@@ -1,5 +1,8 @@
 // These tests run the real main, with the real C code, on a simulated machine.
-import server/scenarios { CommandResult, main_host, read_file_bytes, run_command, write_file }
+import server/scenarios {
+  CommandResult, check_all_or_nothing, check_concurrent, main_host, read_file, read_file_bytes,
+  run_command, write_file,
+}
 import ./main
 import ./old_module { OldModule }
 import ./png_file
@@ -128,6 +131,14 @@ test "each button is packed in order, from paths beside the list" with scenarios
       0-1         fixed
 
     """
+  sizes = """
+    file,width,height,minimum_width,minimum_height,grows
+    rope.on.panel,20,2,8,1,both
+    rope.off.panel,20,2,8,1,both
+    card_2.normal.panel,16,8,10,4,both
+    tick-box.on.panel,2,2,2,2,neither
+
+    """
   clear = "................ "
   with_list("", () => {
     write_file("work/kit.txt", list)
@@ -140,6 +151,7 @@ test "each button is packed in order, from paths beside the list" with scenarios
 
     write_file("work/art/tick.old", old_panel("ab cd"))
     expect run_command("kit work/kit.txt -o ship/v1") == CommandResult { stdout: expected }
+    expect read_file("ship/v1/sizes.csv") == sizes
     expect picture_file.decode(saved("ship/v1/rope.off.panel")).rows[1]
       == sketch("[cdecdecdecdecdecde]").rows[0]
     expect picture_file.decode(saved("ship/v1/tick-box.on.panel")) == sketch("ab cd")
@@ -237,9 +249,70 @@ test "an output that's the list or any of its pictures is refused" with scenario
       }
     }
 
+    write_file("out/sizes.csv", old_panel(hover, 1))
+    write_file("kit.txt", "button a\nstate on out/sizes.csv")
+    expect_refusal("line 2: --out would overwrite out/sizes.csv")
+
     write_file("kit.txt", ok_list)
     expect_refusal("--out would overwrite the list", "kit kit.txt -o kit.txt")
-    write_file("ok.hover.panel", ok_list)
-    expect_refusal("--out would overwrite the list", "kit ok.hover.panel -o .")
+    for name in ["ok.hover.panel", "sizes.csv"] {
+      write_file(name, ok_list)
+      expect_refusal("--out would overwrite the list", "kit {name} -o .")
+    }
   })
+}
+
+test "sizes.csv gives the sizes that the old module draws, and the ways it grows" with scenarios {
+  (art, line) = each(
+    ("aaa aaa", "3,2,1,1,both"),
+    ("abab cdcd", "4,2,2,2,width"),
+    ("ab ab ab", "2,3,2,1,height"),
+    ("abc def", "3,2,3,2,neither"),
+  )
+
+  with_list("button a\nstate on art", () => {
+    write_file("art", old_panel(art))
+    expect run_command("kit kit.txt -o out").exit_code == 0
+    expect read_file("out/sizes.csv") == "{report.sizes_header}a.on.panel,{line}\n"
+
+    sizes = OldModule.measure(saved("out/a.on.panel"))
+    expect line.starts_with("{sizes.original},{sizes.minimum},".replace("x", ","))
+    for side in ["width", "height"] {
+      grows = run_command("draw out/a.on.panel --{side} 9 -o big.png").exit_code == 0
+      expect grows == (line.ends_with(side) or line.ends_with("both"))
+    }
+  })
+}
+
+test "a save that fails stops the kit, and names its file" with scenarios {
+  names = ["ok.normal.panel", "ok.hover.panel", "sizes.csv"]
+  blocked = each(0..3)
+  with_list(ok_list, () => {
+    write_file("out/{names[blocked]}/inside", "")
+    expect run_command("kit kit.txt -o out")
+      == CommandResult { exit_code: 1, stderr: "panels: \"out/{names[blocked]}\": it's a folder\n" }
+    for at, name in names {
+      expect (read_file_bytes("out/{name}") is not none) == (at < blocked)
+    }
+  })
+}
+
+test "whatever fails, each file is old or new, and a new sizes.csv has new panels" with scenarios {
+  names = ["ok.normal.panel", "ok.hover.panel", "sizes.csv"]
+  with_list(ok_list, () => {
+    expect run_command("kit kit.txt -o right").exit_code == 0
+    for name in names { write_file("out/{name}", "old") }
+
+    finished = simulate(() => run_command("kit kit.txt -o out")).exit_code == 0
+    for name in names {
+      expect saved("out/{name}") == saved("right/{name}")
+        or (saved("out/{name}") == "old".bytes
+          and read_file("out/sizes.csv") == "old"
+          and not finished)
+    }
+  })
+}
+
+test "two runs of one kit can share a folder" with scenarios {
+  with_list(ok_list, () => check_concurrent("kit kit.txt -o out", "kit kit.txt -o out"))
 }

@@ -31,8 +31,7 @@ pub fn describe(planned: Panel, original: Dimensions, file_bytes: Size) -> Text 
 }
 
 fn describe_axis(title: Str, dimension: Str, axis: [Band]) -> List<Text> {
-  is_rigid = axis.all(band => band.kind is :fixed)
-  note = if is_rigid {
+  note = if is_rigid(axis) {
     " (nothing stretches or repeats, so the {dimension} can't change)"
   } else {
     ""
@@ -41,8 +40,26 @@ fn describe_axis(title: Str, dimension: Str, axis: [Band]) -> List<Text> {
   ["{title}{note}"] + axis.map(band => describe_band(band))
 }
 
+fn is_rigid(axis: [Band]) -> Bool { axis.all(band => band.kind is :fixed) }
+
 fn describe_band(band: Band) -> Text {
   place = if band.length() == 1 { "{band.start}" } else { "{band.start}-{band.end - 1}" }
   motif = if band.kind is :repeated { " every {band.stored}" } else { "" }
   "  {place.pad_end(11)} {band.kind.name}{motif}"
+}
+
+pub const sizes_header = "file,width,height,minimum_width,minimum_height,grows\n"
+
+// A panel's line in a kit's sizes.csv.
+pub fn sizes_line(file_name: Str, planned: Panel, original: Dimensions) -> Text {
+  minimum = planned.minimum_size()
+  grows = growth(is_rigid(planned.columns), is_rigid(planned.rows))
+  "{file_name},{original.width},{original.height},{minimum.width},{minimum.height},{grows}\n"
+}
+
+table growth(has_rigid_width: Bool, has_rigid_height: Bool) -> Str {
+  false | false => "both"
+  false | true  => "width"
+  true  | false => "height"
+  true  | true  => "neither"
 }
