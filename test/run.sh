@@ -50,3 +50,39 @@ expect_exit 0 "$PROGRAM" pack button.png --ornament button-ornament.png -o /dev/
 cmp out button.panel
 expect_text err 'original size 96x40'
 "$PROGRAM" pack button.png --ornament button-ornament.png -o /dev/fd/1 2> err | cmp - button.panel
+
+# A kit's pictures may be anywhere, and its folder is made, or reached by a link.
+mkdir lists
+cat > lists/kit.txt <<END
+button ok
+  state normal ../link.png
+  state hover $PWD/again.panel
+  ornament ../button-ornament.png
+END
+expect_exit 0 "$PROGRAM" kit lists/kit.txt -o ship/v1
+expect_text out 'ok: normal, hover'
+expect_text ship/v1/sizes.csv 'ok.hover.panel,96,40,60,19,both'
+cmp ship/v1/ok.normal.panel button.panel
+ln -s ship/v1 latest
+expect_exit 0 "$PROGRAM" kit lists/kit.txt -o latest
+
+# An output that's a link to an input is refused, before anything is saved.
+for link in 'ln' 'ln -s'; do
+  for input in button.png button-ornament.png lists/kit.txt; do
+    for output in ok.hover.panel sizes.csv; do
+      mkdir linked
+      $link "$PWD/$input" "linked/$output"
+      expect_exit 1 "$PROGRAM" kit lists/kit.txt -o linked
+      expect_text err 'would overwrite'
+      test "$(ls -A linked)" = "$output"
+      rm -r linked
+    done
+  done
+done
+
+# No other file is changed through a link.
+echo mine > ship/v1/notes
+ln -sf notes ship/v1/sizes.csv
+expect_exit 1 "$PROGRAM" kit lists/kit.txt -o ship/v1
+expect_text err sizes.csv
+expect_text ship/v1/notes mine
