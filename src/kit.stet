@@ -84,7 +84,10 @@ fn pack_button(list: cli.File, button: Button) -> Packed {
   first = button.states[0].source
   var states: List<Picture> = [read_picture(list, first)]
   size = states[0].size()
-  if not panel.fits_format(size) { fail first.fault("{panel.Problem.wrong_artwork_size(size)}") }
+  if not panel.fits_format(states[0]) {
+    fail first.fault("{panel.Problem.wrong_artwork_size(size)}")
+  }
+
   for state in button.states[1..] { states.push(read_matching(list, state.source, size)) }
   layers = button.layers.map(source => read_matching(list, source, size))
 

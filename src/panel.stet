@@ -1,7 +1,7 @@
 // Makes a compact panel from artwork, and writes it in the format of legacy/panel.h.
 import ./bands { Band, Ends, Kind, covers, is_true_to }
 import ./panel_format { original_length, smallest_length }
-import ./picture { Dimensions, Line, Picture, Pixel }
+import ./picture { Dimensions, Line, Picture, Pixel, columns_of }
 
 const max_side = 65_535  // This is the format's PANEL_MAX_SIDE.
 
@@ -72,7 +72,7 @@ pub spec fn is_panel_of(made: Panel, art: Picture) -> Bool {
     and gives_every_pixel(made, art)
     and stretches_only_identical_lines(made, art)
     // A fixed band is stored in full, and a repeated one is two or more whole copies of its motif.
-    and every band in made.columns { is_true_to(band, art.columns()) }
+    and every band in made.columns { is_true_to(band, columns_of(art)) }
     and every band in made.rows { is_true_to(band, art.rows) }
 }
 
@@ -80,7 +80,8 @@ pub spec fn is_panel_of(made: Panel, art: Picture) -> Bool {
 spec fn gives_every_pixel(made: Panel, art: Picture) -> Bool {
   every y in 0..art.rows.size {
     every x in 0..art.width {
-      made.stored.rows[stored_index(made.rows, y)][stored_index(made.columns, x)] == art.rows[y][x]
+      made.stored.rows.get(stored_index(made.rows, y)) is some(row)
+        and row.get(stored_index(made.columns, x)) == art.rows[y][x]
     }
   }
 }
@@ -115,10 +116,10 @@ pub spec fn has_fixed_border(made: Panel, art: Picture, border: Border) -> Bool 
     and has_fixed_ends(made.rows, art.rows.size, border.top, border.bottom)
 }
 
-pub fn fits_format(size: Dimensions) -> Bool {
-  claim result == (1 <= size.width <= 65_535 and 1 <= size.height <= 65_535)
+pub fn fits_format(art: Picture) -> Bool {
+  claim result == (1 <= art.width <= 65_535 and 1 <= art.rows.size <= 65_535)
 
-  1 <= size.width <= max_side and 1 <= size.height <= max_side
+  1 <= art.width <= max_side and 1 <= art.rows.size <= max_side
 }
 
 // `ornament` is a layer in which each pixel that isn't fully transparent is a mark.
@@ -137,11 +138,11 @@ pub fn Panel.new(art: Picture, ornament: Picture?, border: Size?) -> Panel {
   claim if succeeds and ornament is some(layer) { has_fixed_marks(result, layer) }
   claim if succeeds and border is some(width) { has_fixed_border(result, art, Border.equal(width)) }
 
-  if not fits_format(art.size()) { fail Problem.wrong_artwork_size(art.size()) }
+  if not fits_format(art) { fail Problem.wrong_artwork_size(art.size()) }
 
   var layers = List<Picture>()
   if ornament is some(layer) {
-    if layer.size() != art.size() { fail Problem.wrong_ornament_size(layer.size(), art.size()) }
+    if not layer.has_size_of(art) { fail Problem.wrong_ornament_size(layer.size(), art.size()) }
     layers.push(layer)
   }
 
@@ -151,9 +152,9 @@ pub fn Panel.new(art: Picture, ornament: Picture?, border: Size?) -> Panel {
 
 // Makes a panel for each state of one button. A mark in any layer is ornament in every state.
 pub fn in_step(states: [Picture], layers: [Picture], border: Border?) -> List<Panel> {
-  require states.size >= 1 and fits_format(states[0].size())
-  require every art in states { art.size() == states[0].size() }
-  require every layer in layers { layer.size() == states[0].size() }
+  require states.size >= 1 and fits_format(states[0])
+  require every art in states { art.has_size_of(states[0]) }
+  require every layer in layers { layer.has_size_of(states[0]) }
   claim never panics
   claim terminates
   claim result.size == states.size
@@ -172,40 +173,71 @@ pub fn in_step(states: [Picture], layers: [Picture], border: Border?) -> List<Pa
     every made in result { has_fixed_border(made, states[0], edges) }
   }
 
-  size = states[0].size()
-  marked_columns =
-    List.filled_by(size.width, x => { layers.any(layer => layer.rows.any(row => is_mark(row[x]))) })
-
-  marked_rows = List.filled_by(size.height, y => {
-    layers.any(layer => layer.rows[y].any(pixel => is_mark(pixel)))
-  })
-
-  // Each line is taken from all the states together, so two are identical only if they are in each.
-  columns = bands.divide(
-    List.filled_by(size.width, x => states.map(art => art.column(x))),
-    marked_columns,
-    border.map(edges => Ends { first: edges.left, last: edges.right }),
-  )
-
-  rows = bands.divide(
-    List.filled_by(size.height, y => states.map(art => copy art.rows[y])),
-    marked_rows,
-    border.map(edges => Ends { first: edges.top, last: edges.bottom }),
-  )
-
+  across = border.map(edges => Ends { first: edges.left, last: edges.right })
+  down = border.map(edges => Ends { first: edges.top, last: edges.bottom })
+  columns = shared_columns(states, layers, states[0].width, across)
+  rows = shared_rows(states, layers, states[0].rows.size, down)
   states.map(art => cut(art, columns, rows))
+}
+
+// Each column is taken from all the states together, so two are identical only if they are in each.
+fn shared_columns(states: [Picture], layers: [Picture], width: Size, border: Ends?) -> List<Band> {
+  require every art in states { art.width == width }
+  require every layer in layers { layer.width == width }
+  claim covers(result, width)
+  claim every art in states {
+    every band in result { is_true_to(band, columns_of(art)) }
+  }
+
+  claim every layer in layers {
+    every row in layer.rows {
+      every x, pixel in row {
+        if pixel % 256 != 0 { is_fixed(result, x) }
+      }
+    }
+  }
+
+  claim if border is some(ends) { has_fixed_ends(result, width, ends.first, ends.last) }
+
+  lines = List.filled_by(width, x => states.map(art => art.column(x)))
+  marked = List.filled_by(width, x => layers.any(layer => layer.rows.any(row => is_mark(row[x]))))
+  bands.divide(lines, marked, border)
+}
+
+fn shared_rows(states: [Picture], layers: [Picture], height: Size, border: Ends?) -> List<Band> {
+  require every art in states { art.rows.size == height }
+  require every layer in layers { layer.rows.size == height }
+  claim covers(result, height)
+  claim every art in states {
+    every band in result { is_true_to(band, art.rows) }
+  }
+
+  claim every layer in layers {
+    every y, row in layer.rows {
+      every pixel in row {
+        if pixel % 256 != 0 { is_fixed(result, y) }
+      }
+    }
+  }
+
+  claim if border is some(ends) { has_fixed_ends(result, height, ends.first, ends.last) }
+
+  lines = List.filled_by(height, y => states.map(art => copy art.rows[y]))
+  marked =
+    List.filled_by(height, y => layers.any(layer => layer.rows[y].any(pixel => is_mark(pixel))))
+  bands.divide(lines, marked, border)
 }
 
 // Keeps just the lines of `art` that these bands store.
 fn cut(art: Picture, columns: [Band], rows: [Band]) -> Panel {
-  proved require fits_format(art.size())
+  proved require fits_format(art)
   proved require covers(columns, art.width) and covers(rows, art.rows.size)
-  proved require every band in columns { is_true_to(band, art.columns()) }
+  proved require every band in columns { is_true_to(band, columns_of(art)) }
   proved require every band in rows { is_true_to(band, art.rows) }
   claim result.columns == columns and result.rows == rows and is_panel_of(result, art)
 
   // A pixel is restored because its whole column and its whole row are.
-  spec art_columns = art.columns()
+  spec art_columns = columns_of(art)
   prove every x in 0..art.width { is_restored(columns, art_columns, x) } by {
     line_is_restored(columns, art_columns, art.width, x)
   }

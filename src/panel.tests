@@ -98,7 +98,8 @@ test "two states have the bands that the rules in NOTES.md choose for their pair
   for pairs in all_words("abcd", 6) {
     first = sketch(pairs.replace("b", "a").replace("d", "c"))
     second = sketch(pairs.replace("c", "a").replace("d", "b"))
-    upright = [first, second].map(art => Picture { width: 1, rows: art.columns() })
+    upright =
+      [first, second].map(art => Picture { width: 1, rows: art.flat().map(pixel => [pixel]) })
     axes = in_step([first, second], [], border).map(made => made.columns)
       + in_step(upright, [], border).map(made => made.rows)
     for axis in axes {

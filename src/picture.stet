@@ -41,15 +41,24 @@ pub fn Picture.size(self) -> Dimensions {
   Dimensions { width: @width, height: @rows.size }
 }
 
-pub fn Picture.column(self, x: Size) -> Line { @rows.map(row => row[x]) }
+pub fn Picture.has_size_of(self, other: Picture) -> Bool {
+  @width == other.width and @rows.size == other.rows.size
+}
 
-pub fn Picture.columns(self) -> List<Line> {
-  claim result.size == @width and every column in result { column.size == @rows.size }
+pub spec fn columns_of(image: Picture) -> [[Pixel]] {
+  claim result.size == image.width and every column in result { column.size == image.rows.size }
   claim every x, column in result {
-    every y, pixel in column { pixel == @rows[y][x] }
+    every y, pixel in column { pixel == image.rows[y][x] }
   }
 
-  List.filled_by(@width, x => @column(x))
+  range_list(0, image.width).map(x => image.rows.map(row => row[x]))
+}
+
+pub fn Picture.column(self, x: Size) -> Line {
+  require x < @width
+  claim result == columns_of(self)[x]
+
+  @rows.map(row => row[x])
 }
 
 // Returns the picture that's made of the columns at `xs` and the rows at `ys`, in that order.

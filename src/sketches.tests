@@ -12,9 +12,14 @@ pub fn sketch(text: Str) -> Picture {
   Picture { width: rows[0].size, rows }
 }
 
+pub fn sketch_columns(text: Str) -> List<Line> {
+  image = sketch(text)
+  List.filled_by(image.width, x => image.column(x))
+}
+
 // Each character is a line, and a capital letter is a line that's pinned.
 pub fn sketch_axis(text: Str) -> (List<Line>, List<Bool>) {
-  (sketch(text.lower_ascii()).columns(), text.bytes.map(letter => letter is 'A'..='Z'))
+  (sketch_columns(text.lower_ascii()), text.bytes.map(letter => letter is 'A'..='Z'))
 }
 
 // Returns every word of this length that can be spelled with these letters.
