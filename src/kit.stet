@@ -23,10 +23,20 @@ data Packed { files: List<List<u8>>, sizes: List<Text>, summary: Text }
 type Identity = (Int, Int)
 
 pub fn pack(list: cli.File, folder: Path) {
+  claim before io.save(out, _, _) {
+    every io.read(input, _) returned _ { were_told_apart(input, out) }
+  }
+
   buttons = kit_list.parse(io.read(list.path()))
   if buttons.is_empty() { fail Refusal.no_button }
-  refuse_to_overwrite(list, buttons, folder)
-  packed = buttons.map(button => pack_button(list, button))
+  outputs = identities(output_paths(buttons, folder))
+  if is_among(list.path(), outputs) { fail Refusal.overwrites_list }
+  var packed = List<Packed>()
+  for button in buttons {
+    invariant every io.read(input, _) returned _ { was_cleared(input, outputs) }
+
+    packed.push(pack_button(list, button, outputs))
+  }
 
   io.make_folders(folder)
   for index, button in buttons {
@@ -52,44 +62,85 @@ fn picture_path(list: cli.File, source: Source) -> Path {
   system.any_path(if is_absolute { "{source.path}" } else { "{folder}/{source.path}" })
 }
 
-// Each file is looked at once, since a large kit has too many pairs for `io.is_same_file`.
-fn refuse_to_overwrite(list: cli.File, buttons: [Button], folder: Path) {
-  var outputs = Set<Identity>()
-  add_output(edit outputs, folder)
-  add_output(edit outputs, output_path(folder, sizes_name))
-  for button in buttons {
-    for state in button.states {
-      add_output(edit outputs, output_path(folder, panel_name(button.name, state.name)))
-    }
-  }
-
-  if is_among(list.path(), outputs) { fail Refusal.overwrites_list }
-  for button in buttons {
-    for source in button.states.map(state => copy state.source) + button.layers {
-      is_output = is_among(picture_path(list, source), outputs) catch e { fail source.fault("{e}") }
-      if is_output { fail source.fault("--out would overwrite {source.path}") }
+// The system has said that these are different files, or that one of them is missing.
+pub spec fn were_told_apart(input: Path, out: Path) -> Bool {
+  any io.stat(input_path) returned input_file {
+    any io.stat(out_path) returned out_file {
+      input_path == input
+        and out_path == out.any_links()
+        and not (input_file is some(first)
+          and out_file is some(second)
+          and first.device == second.device
+          and first.inode == second.inode)
     }
   }
 }
 
-fn add_output(edit outputs: Set<Identity>, path: Path) {
-  if io.stat(path.any_links()) is some(file) { outputs.add((file.device, file.inode)) }
+spec fn was_noted(out: Path, outputs: Set<Identity>) -> Bool {
+  any io.stat(path) returned found {
+    path == out.any_links() and if found is some(file) { outputs.has((file.device, file.inode)) }
+  }
+}
+
+spec fn was_cleared(input: Path, outputs: Set<Identity>) -> Bool {
+  any io.stat(path) returned found {
+    path == input and if found is some(file) { not outputs.has((file.device, file.inode)) }
+  }
+}
+
+fn output_paths(buttons: [Button], folder: Path) -> List<Path> {
+  claim result.has(output_path(folder, sizes_name))
+  claim every button in buttons {
+    every state in button.states {
+      result.has(output_path(folder, panel_name(button.name, state.name)))
+    }
+  }
+
+  var paths: List<Path> = [folder, output_path(folder, sizes_name)]
+  for button in buttons {
+    for state in button.states {
+      paths.push(output_path(folder, panel_name(button.name, state.name)))
+    }
+  }
+
+  paths
+}
+
+// Each file is looked at once, since a large kit has too many pairs for `io.is_same_file`.
+fn identities(paths: [Path]) -> Set<Identity> {
+  claim if succeeds {
+    every path in paths { was_noted(path, result) }
+  }
+
+  var found = Set<Identity>()
+  for at, path in paths {
+    invariant every done in paths[..at] { was_noted(done, found) }
+
+    if io.stat(path.any_links()) is some(file) { found.add((file.device, file.inode)) }
+  }
+
+  found
 }
 
 fn is_among(path: Path, outputs: Set<Identity>) -> Bool {
   io.stat(path) is some(file) and outputs.has((file.device, file.inode))
 }
 
-fn pack_button(list: cli.File, button: Button) -> Packed {
+fn pack_button(list: cli.File, button: Button, outputs: Set<Identity>) -> Packed {
+  claim before io.read(path, _) { was_cleared(path, outputs) }
+
   first = button.states[0].source
-  var states: List<Picture> = [read_picture(list, first)]
+  var states: List<Picture> = [read_picture(list, first, outputs)]
   size = states[0].size()
   if not panel.fits_format(states[0]) {
     fail first.fault("{panel.Problem.wrong_artwork_size(size)}")
   }
 
-  for state in button.states[1..] { states.push(read_matching(list, state.source, size)) }
-  layers = button.layers.map(source => read_matching(list, source, size))
+  for state in button.states[1..] {
+    states.push(read_matching(list, state.source, outputs, size))
+  }
+
+  layers = button.layers.map(source => read_matching(list, source, outputs, size))
 
   panels = panel.in_step(states, layers, button.border)
   var files = List<List<u8>>(), sizes = List<Text>()
@@ -109,8 +160,13 @@ fn pack_button(list: cli.File, button: Button) -> Packed {
   Packed { files, sizes, summary }
 }
 
-fn read_matching(list: cli.File, source: Source, size: Dimensions) -> Picture {
-  image = read_picture(list, source)
+fn read_matching(
+  list: cli.File,
+  source: Source,
+  outputs: Set<Identity>,
+  size: Dimensions,
+) -> Picture {
+  image = read_picture(list, source, outputs)
   if image.size() != size {
     fail source.fault("the picture is {image.size()}, but the button's first state is {size}")
   }
@@ -118,8 +174,12 @@ fn read_matching(list: cli.File, source: Source, size: Dimensions) -> Picture {
   image
 }
 
-fn read_picture(list: cli.File, source: Source) -> Picture {
-  bytes = io.read(picture_path(list, source)) catch e { fail source.fault("{e}") }
+fn read_picture(list: cli.File, source: Source, outputs: Set<Identity>) -> Picture {
+  path = picture_path(list, source)
+  is_overwritten = is_among(path, outputs) catch e { fail source.fault("{e}") }
+  if is_overwritten { fail source.fault("--out would overwrite {source.path}") }
+
+  bytes = io.read(path) catch e { fail source.fault("{e}") }
   picture_file.decode(bytes) catch e {
     fail source.fault("can't read {source.path}: {system.unquoted_line(e.message)}")
   }

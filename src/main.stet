@@ -68,7 +68,9 @@ claim before io.save(_, _, durable) { durable }
 
 // The output has been found to be a different file from each one that was read.
 claim before io.save(out, _, _) {
-  every io.read(input, _) returned _ { io.is_same_file(input, out) returned false }
+  every io.read(input, _) returned _ {
+    io.is_same_file(input, out) returned false or kit.were_told_apart(input, out)
+  }
 }
 
 // Only reports are printed beside a saved file, so the claims on them cover all printing.
