@@ -3,7 +3,8 @@ import cli
 import io
 import system
 import ./kit_list { Button, Name, Source }
-import ./panel
+import ./panel { Panel }
+import ./panel_format
 import ./picture { Dimensions, Picture }
 import ./picture_file
 import ./report
@@ -22,7 +23,59 @@ data Packed { files: List<List<u8>>, sizes: List<Text>, summary: Text }
 // A file's device and inode, which are the same by whatever name it's reached.
 type Identity = (Int, Int)
 
+// `image` has the pixels that were found in the file that this line of the list names.
+spec fn was_read_from(list: cli.File, source: Source, image: Picture) -> Bool {
+  any io.read(path, _) returned bytes {
+    path == picture_path(list, source) and picture_file.was_decoded_as(bytes, image)
+  }
+}
+
+// `file` holds that panel, and has passed the old module's check against that artwork.
+spec fn has_passed(file: [u8], made: Panel, art: Picture) -> Bool {
+  panel_format.reads_as(file, made.columns, made.rows, made.stored)
+    and trial.verify(file, made, art) returned _
+}
+
+// The files hold the panels that were planned together, from the button's own pictures and border.
+spec fn was_packed_as(list: cli.File, button: Button, files: [List<u8>]) -> Bool {
+  any panel.in_step(states, layers, border) returned panels {
+    border == button.border
+      and button.layers.size == layers.size
+      and button.states.size == states.size
+      and states.size == panels.size
+      and panels.size == files.size
+      and every at, source in button.layers { was_read_from(list, source, layers[at]) }
+      and every at, state in button.states { was_read_from(list, state.source, states[at]) }
+      and every at, file in files { has_passed(file, panels[at], states[at]) }
+  }
+}
+
+spec fn came_from(list: cli.File, button: Button, packed: Packed) -> Bool {
+  any pack_button(given_list, given, _) returned made {
+    identical(given_list, list) and identical(given, button) and identical(made, packed)
+  }
+}
+
 pub fn pack(list: cli.File, folder: Path) {
+  // The buttons are those in the user's list.
+  claim before kit_list.parse(text) {
+    any io.read(path, _) returned bytes { path == list.path() and bytes == text }
+  }
+
+  // What's saved is just what was packed from each of them.
+  claim before save(saved_buttons, results, saved_folder) {
+    any kit_list.parse(_) returned listed { listed == saved_buttons }
+      and saved_folder == folder
+      and results.size == saved_buttons.size
+      and every at, button in saved_buttons { came_from(list, button, results[at]) }
+  }
+
+  // A refused kit changes nothing, and prints nothing.
+  claim never uses files except [files.read, save]
+  claim if fails { save never called or save failed _ }
+  claim before Console.print(_) { save returned _ }
+  claim if succeeds { save returned _ }
+
   claim before io.save(out, _, _) {
     every io.read(input, _) returned _ { were_told_apart(input, out) }
   }
@@ -32,10 +85,31 @@ pub fn pack(list: cli.File, folder: Path) {
   outputs = identities(output_paths(buttons, folder))
   if is_among(list.path(), outputs) { fail Refusal.overwrites_list }
   var packed = List<Packed>()
-  for button in buttons {
-    invariant every io.read(input, _) returned _ { was_cleared(input, outputs) }
+  for index, button in buttons {
+    invariant packed.size == index
+      and every at, done in packed { came_from(list, buttons[at], done) }
+    invariant were_all_cleared(outputs)
 
     packed.push(pack_button(list, button, outputs))
+  }
+
+  save(buttons, packed, folder)
+  for button in packed { Console.print(button.summary) }
+}
+
+fn save(buttons: [Button], packed: [Packed], folder: Path) {
+  // It fails only if the disk does.
+  claim fails == (io.make_folders failed _ or io.save failed _)
+
+  claim before io.save(path, bytes, _) {
+    path == output_path(folder, sizes_name) or any index, button in buttons {
+      any at, state in button.states {
+        path == output_path(folder, panel_name(button.name, state.name))
+          and packed.get(index) is some(done)
+          and done.files.get(at) is some(file)
+          and file == bytes
+      }
+    }
   }
 
   io.make_folders(folder)
@@ -47,7 +121,6 @@ pub fn pack(list: cli.File, folder: Path) {
 
   sizes = report.sizes_header + packed.map(button => button.sizes.join("")).join("")
   io.save(output_path(folder, sizes_name), sizes)
-  for button in packed { Console.print(button.summary) }
 }
 
 fn panel_name(button: Name, state: Name) -> Text { "{button}.{state}.panel" }
@@ -86,6 +159,10 @@ spec fn was_cleared(input: Path, outputs: Set<Identity>) -> Bool {
   any io.stat(path) returned found {
     path == input and if found is some(file) { not outputs.has((file.device, file.inode)) }
   }
+}
+
+spec fn were_all_cleared(outputs: Set<Identity>) -> Bool {
+  not any io.read(input, _) returned _ { not was_cleared(input, outputs) }
 }
 
 fn output_paths(buttons: [Button], folder: Path) -> List<Path> {
@@ -127,7 +204,8 @@ fn is_among(path: Path, outputs: Set<Identity>) -> Bool {
 }
 
 fn pack_button(list: cli.File, button: Button, outputs: Set<Identity>) -> Packed {
-  claim before io.read(path, _) { was_cleared(path, outputs) }
+  claim if succeeds { were_all_cleared(outputs) }
+  claim if succeeds { was_packed_as(list, button, result.files) }
 
   first = button.states[0].source
   var states: List<Picture> = [read_picture(list, first, outputs)]
@@ -136,15 +214,29 @@ fn pack_button(list: cli.File, button: Button, outputs: Set<Identity>) -> Packed
     fail first.fault("{panel.Problem.wrong_artwork_size(size)}")
   }
 
-  for state in button.states[1..] {
+  for index, state in button.states[1..] {
+    invariant were_all_cleared(outputs)
+    invariant states.size == index + 1
+      and every at, art in states { was_read_from(list, button.states[at].source, art) }
+
     states.push(read_matching(list, state.source, outputs, size))
   }
 
-  layers = button.layers.map(source => read_matching(list, source, outputs, size))
+  var layers = List<Picture>()
+  for index, source in button.layers {
+    invariant were_all_cleared(outputs)
+    invariant layers.size == index
+      and every at, layer in layers { was_read_from(list, button.layers[at], layer) }
+
+    layers.push(read_matching(list, source, outputs, size))
+  }
 
   panels = panel.in_step(states, layers, button.border)
   var files = List<List<u8>>(), sizes = List<Text>()
   for at, planned in panels {
+    invariant files.size == at
+      and every done, file in files { has_passed(file, panels[done], states[done]) }
+
     state = button.states[at]
     file = planned.encode()
     trial.verify(file, planned, states[at]) catch e {
@@ -175,6 +267,8 @@ fn read_matching(
 }
 
 fn read_picture(list: cli.File, source: Source, outputs: Set<Identity>) -> Picture {
+  claim if succeeds { was_read_from(list, source, result) }
+
   path = picture_path(list, source)
   is_overwritten = is_among(path, outputs) catch e { fail source.fault("{e}") }
   if is_overwritten { fail source.fault("--out would overwrite {source.path}") }
