@@ -37,7 +37,8 @@ spec fn has_passed(file: [u8], made: Panel, art: Picture) -> Bool {
 }
 
 // The files hold the panels that were planned together, from the button's own pictures and border.
-spec fn was_packed_as(list: cli.File, button: Button, files: [List<u8>]) -> Bool {
+spec fn was_packed_as(list: cli.File, button: Button, packed: Packed) -> Bool {
+  files = packed.files
   any panel.in_step(states, layers, border) returned panels {
     border == button.border
       and button.layers.size == layers.size
@@ -47,6 +48,16 @@ spec fn was_packed_as(list: cli.File, button: Button, files: [List<u8>]) -> Bool
       and every at, source in button.layers { was_read_from(list, source, layers[at]) }
       and every at, state in button.states { was_read_from(list, state.source, states[at]) }
       and every at, file in files { has_passed(file, panels[at], states[at]) }
+      and report.tells_sizes(packed.summary, panels[0], states[0].size())
+      and packed.sizes.size == files.size
+      and every at, line in packed.sizes {
+        report.lists_sizes(
+          line,
+          panel_name(button.name, button.states[at].name),
+          panels[at],
+          states[0].size(),
+        )
+      }
   }
 }
 
@@ -74,7 +85,13 @@ pub fn pack(list: cli.File, folder: Path) {
   claim never uses files except [files.read, save]
   claim if fails { save never called or save failed _ }
   claim before Console.print(_) { save returned _ }
-  claim if succeeds { save returned _ }
+
+  // Otherwise it's saved, and each button's report is printed.
+  claim if succeeds {
+    any save(_, results, _) returned _ {
+      every done in results { Console.print(done.summary) called }
+    }
+  }
 
   claim before io.save(out, _, _) {
     every io.read(input, _) returned _ { were_told_apart(input, out) }
@@ -94,22 +111,29 @@ pub fn pack(list: cli.File, folder: Path) {
   }
 
   save(buttons, packed, folder)
-  for button in packed { Console.print(button.summary) }
+  for index, button in buttons {
+    invariant every done in packed[..index] { Console.print(done.summary) called }
+
+    Console.print("{button.name}: {button.states.map(state => state.name[..]).join(", ")}")
+    Console.print(packed[index].summary)
+  }
 }
 
 fn save(buttons: [Button], packed: [Packed], folder: Path) {
   // It fails only if the disk does.
   claim fails == (io.make_folders failed _ or io.save failed _)
 
+  // It saves only sizes.csv, and each state's file under that state's name.
   claim before io.save(path, bytes, _) {
-    path == output_path(folder, sizes_name) or any index, button in buttons {
-      any at, state in button.states {
-        path == output_path(folder, panel_name(button.name, state.name))
-          and packed.get(index) is some(done)
-          and done.files.get(at) is some(file)
-          and file == bytes
+    (path == output_path(folder, sizes_name) and bytes == sizes_file(packed).bytes)
+      or any index, button in buttons {
+        any at, state in button.states {
+          path == output_path(folder, panel_name(button.name, state.name))
+            and packed.get(index) is some(done)
+            and done.files.get(at) is some(file)
+            and file == bytes
+        }
       }
-    }
   }
 
   io.make_folders(folder)
@@ -119,8 +143,11 @@ fn save(buttons: [Button], packed: [Packed], folder: Path) {
     }
   }
 
-  sizes = report.sizes_header + packed.map(button => button.sizes.join("")).join("")
-  io.save(output_path(folder, sizes_name), sizes)
+  io.save(output_path(folder, sizes_name), sizes_file(packed))
+}
+
+fn sizes_file(packed: [Packed]) -> Text {
+  report.sizes_header + packed.map(button => button.sizes.join("")).join("")
 }
 
 fn panel_name(button: Name, state: Name) -> Text { "{button}.{state}.panel" }
@@ -205,7 +232,7 @@ fn is_among(path: Path, outputs: Set<Identity>) -> Bool {
 
 fn pack_button(list: cli.File, button: Button, outputs: Set<Identity>) -> Packed {
   claim if succeeds { were_all_cleared(outputs) }
-  claim if succeeds { was_packed_as(list, button, result.files) }
+  claim if succeeds { was_packed_as(list, button, result) }
 
   first = button.states[0].source
   var states: List<Picture> = [read_picture(list, first, outputs)]
@@ -234,6 +261,15 @@ fn pack_button(list: cli.File, button: Button, outputs: Set<Identity>) -> Packed
   panels = panel.in_step(states, layers, button.border)
   var files = List<List<u8>>(), sizes = List<Text>()
   for at, planned in panels {
+    invariant sizes.size == at and every done, line in sizes {
+      report.lists_sizes(
+        line,
+        panel_name(button.name, button.states[done].name),
+        panels[done],
+        size,
+      )
+    }
+
     invariant files.size == at
       and every done, file in files { has_passed(file, panels[done], states[done]) }
 
@@ -247,8 +283,7 @@ fn pack_button(list: cli.File, button: Button, outputs: Set<Identity>) -> Packed
     sizes.push(report.sizes_line(panel_name(button.name, state.name), planned, size))
   }
 
-  state_names = button.states.map(state => state.name[..]).join(", ")
-  summary = "{button.name}: {state_names}\n{report.describe(panels[0], size, files[0].size)}"
+  summary = report.describe(panels[0], size, files[0].size)
   Packed { files, sizes, summary }
 }
 

@@ -200,6 +200,15 @@ fn main() -> u8 {
     }
   }
 
+  // So does `kit`.
+  claim before kit.pack(list, folder) {
+    any cli.read<Options>(_, _, _, _, _) returned given {
+      given.command is :kit(given_list, kit_options)
+        and identical(given_list, list)
+        and folder == kit_options.out.path()
+    }
+  }
+
   claim if result == 0 {
     pack never failed and kit.pack never failed and draw never failed
   }

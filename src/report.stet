@@ -50,8 +50,26 @@ fn describe_band(band: Band) -> Text {
 
 pub const sizes_header = "file,width,height,minimum_width,minimum_height,grows\n"
 
+// The line begins with the file's name, the artwork's size and the smallest that panel.h allows.
+pub spec fn lists_sizes(line: [u8], file_name: [u8], planned: Panel, original: Dimensions) -> Bool {
+  line.starts_with(
+    file_name
+      + ","
+      + signed_decimal(original.width)
+      + ","
+      + signed_decimal(original.height)
+      + ","
+      + signed_decimal(smallest_length(planned.columns))
+      + ","
+      + signed_decimal(smallest_length(planned.rows))
+      + ","
+  )
+}
+
 // A panel's line in a kit's sizes.csv.
 pub fn sizes_line(file_name: Str, planned: Panel, original: Dimensions) -> Text {
+  claim lists_sizes(result, file_name, planned, original)
+
   minimum = planned.minimum_size()
   grows = growth(is_rigid(planned.columns), is_rigid(planned.rows))
   "{file_name},{original.width},{original.height},{minimum.width},{minimum.height},{grows}\n"
