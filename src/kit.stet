@@ -3,6 +3,7 @@ import cli
 import io
 import system
 import ./kit_list { Button, Name, Source }
+import ./overwrite { Identity }
 import ./panel { Panel }
 import ./panel_format
 import ./picture { Dimensions, Picture }
@@ -19,9 +20,6 @@ pub table Refusal | message: LogLine {
 
 // A button that's ready to save, with a file and a line of sizes.csv for each of its states.
 data Packed { files: List<List<u8>>, sizes: List<Text>, summary: Text }
-
-// A file's device and inode, which are the same by whatever name it's reached.
-type Identity = (Int, Int)
 
 // `image` has the pixels that were found in the file that this line of the list names.
 spec fn was_read_from(list: cli.File, source: Source, image: Picture) -> Bool {
@@ -94,18 +92,18 @@ pub fn pack(list: cli.File, folder: Path) {
   }
 
   claim before io.save(out, _, _) {
-    every io.read(input, _) returned _ { were_told_apart(input, out) }
+    every io.read(input, _) returned _ { overwrite.were_told_apart(input, out) }
   }
 
   buttons = kit_list.parse(io.read(list.path()))
   if buttons.is_empty() { fail Refusal.no_button }
-  outputs = identities(output_paths(buttons, folder))
-  if is_among(list.path(), outputs) { fail Refusal.overwrites_list }
+  outputs = overwrite.identities(output_paths(buttons, folder))
+  if overwrite.is_among(list.path(), outputs) { fail Refusal.overwrites_list }
   var packed = List<Packed>()
   for index, button in buttons {
     invariant packed.size == index
       and every at, done in packed { came_from(list, buttons[at], done) }
-    invariant were_all_cleared(outputs)
+    invariant overwrite.were_all_cleared(outputs)
 
     packed.push(pack_button(list, button, outputs))
   }
@@ -162,36 +160,6 @@ fn picture_path(list: cli.File, source: Source) -> Path {
   system.any_path(if is_absolute { "{source.path}" } else { "{folder}/{source.path}" })
 }
 
-// The system has said that these are different files, or that one of them is missing.
-pub spec fn were_told_apart(input: Path, out: Path) -> Bool {
-  any io.stat(input_path) returned input_file {
-    any io.stat(out_path) returned out_file {
-      input_path == input
-        and out_path == out.any_links()
-        and not (input_file is some(first)
-          and out_file is some(second)
-          and first.device == second.device
-          and first.inode == second.inode)
-    }
-  }
-}
-
-spec fn was_noted(out: Path, outputs: Set<Identity>) -> Bool {
-  any io.stat(path) returned found {
-    path == out.any_links() and if found is some(file) { outputs.has((file.device, file.inode)) }
-  }
-}
-
-spec fn was_cleared(input: Path, outputs: Set<Identity>) -> Bool {
-  any io.stat(path) returned found {
-    path == input and if found is some(file) { not outputs.has((file.device, file.inode)) }
-  }
-}
-
-spec fn were_all_cleared(outputs: Set<Identity>) -> Bool {
-  not any io.read(input, _) returned _ { not was_cleared(input, outputs) }
-}
-
 fn output_paths(buttons: [Button], folder: Path) -> List<Path> {
   claim result.has(output_path(folder, sizes_name))
   claim every button in buttons {
@@ -210,28 +178,8 @@ fn output_paths(buttons: [Button], folder: Path) -> List<Path> {
   paths
 }
 
-// Each file is looked at once, since a large kit has too many pairs for `io.is_same_file`.
-fn identities(paths: [Path]) -> Set<Identity> {
-  claim if succeeds {
-    every path in paths { was_noted(path, result) }
-  }
-
-  var found = Set<Identity>()
-  for at, path in paths {
-    invariant every done in paths[..at] { was_noted(done, found) }
-
-    if io.stat(path.any_links()) is some(file) { found.add((file.device, file.inode)) }
-  }
-
-  found
-}
-
-fn is_among(path: Path, outputs: Set<Identity>) -> Bool {
-  io.stat(path) is some(file) and outputs.has((file.device, file.inode))
-}
-
 fn pack_button(list: cli.File, button: Button, outputs: Set<Identity>) -> Packed {
-  claim if succeeds { were_all_cleared(outputs) }
+  claim if succeeds { overwrite.were_all_cleared(outputs) }
   claim if succeeds { was_packed_as(list, button, result) }
 
   first = button.states[0].source
@@ -242,7 +190,7 @@ fn pack_button(list: cli.File, button: Button, outputs: Set<Identity>) -> Packed
   }
 
   for index, state in button.states[1..] {
-    invariant were_all_cleared(outputs)
+    invariant overwrite.were_all_cleared(outputs)
     invariant states.size == index + 1
       and every at, art in states { was_read_from(list, button.states[at].source, art) }
 
@@ -251,7 +199,7 @@ fn pack_button(list: cli.File, button: Button, outputs: Set<Identity>) -> Packed
 
   var layers = List<Picture>()
   for index, source in button.layers {
-    invariant were_all_cleared(outputs)
+    invariant overwrite.were_all_cleared(outputs)
     invariant layers.size == index
       and every at, layer in layers { was_read_from(list, button.layers[at], layer) }
 
@@ -305,7 +253,7 @@ fn read_picture(list: cli.File, source: Source, outputs: Set<Identity>) -> Pictu
   claim if succeeds { was_read_from(list, source, result) }
 
   path = picture_path(list, source)
-  is_overwritten = is_among(path, outputs) catch e { fail source.fault("{e}") }
+  is_overwritten = overwrite.is_among(path, outputs) catch e { fail source.fault("{e}") }
   if is_overwritten { fail source.fault("--out would overwrite {source.path}") }
 
   bytes = io.read(path) catch e { fail source.fault("{e}") }

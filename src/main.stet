@@ -8,6 +8,7 @@ import system
 import ./kit
 import ./kit_list
 import ./old_module { OldModule }
+import ./overwrite
 import ./panel { Panel }
 import ./panel_format
 import ./picture { Dimensions, Picture }
@@ -69,7 +70,7 @@ claim before io.save(_, _, durable) { durable }
 // The output has been found to be a different file from each one that was read.
 claim before io.save(out, _, _) {
   every io.read(input, _) returned _ {
-    io.is_same_file(input, out) returned false or kit.were_told_apart(input, out)
+    io.is_same_file(input, out) returned false or overwrite.were_told_apart(input, out)
   }
 }
 
