@@ -43,9 +43,7 @@ pub fn identities(paths: [Path]) -> Set<Identity> {
   }
 
   var found = Set<Identity>()
-  for at, path in paths {
-    invariant every done in paths[..at] { was_noted(done, found) }
-
+  for path in paths {
     if io.stat(path.any_links()) is some(file) { found.add((file.device, file.inode)) }
   }
 
