@@ -1,8 +1,7 @@
 # Notes
 
 ## Open questions
-- **Should a kit's save replace a symbolic link?** If an output's name in FOLDER is a link, its save fails, since following the link would change a file that should be left alone. FOLDER itself may be a link.
-- **Should a failed save undo the earlier ones?** It doesn't, so FOLDER can then hold a button's new `normal` beside its old `hover`, and the old sizes.csv, until the kit is packed again.
+- **Should a `stretch` range be refused if its lines differ, or hold ornament?** It is, for that line's number. The ticket makes each range a stretched band, but there that would break rule 2 or 3, and those come first. Stretching only a part of the range would hide the mistake.
 
 ## Rules that must always hold
 1. Drawn at its original size, my panel matches my artwork pixel for pixel.
@@ -15,10 +14,13 @@
 8. Rules 1 to 6 hold for each state's panel in a kit, with the marks of all its button's layers.
 9. A refused kit changes nothing on disk.
 10. The panel format and the old module's drawing never change, since my customers have them.
+11. On an axis where I give ranges, nothing outside them ever grows or shrinks.
+12. A button with no `stretch` line packs to the same bytes as it did before there were any.
 
 ## Other rules
 - Pixels are identical only if all four channels are, so transparent pixels with different hidden colors differ.
 - A button's states share one set of bands. Two lines are identical only if they are in every state, and then the rules below choose the bands. A lone state gives the same bytes as `pack`.
+- Each `stretch` range is one stretched band, and the rest of its axis is fixed. The next four rules are only for an axis that has no range.
 - A band needs at least two identical lines, or two whole copies of a motif. A part of a motif that's left over is fixed.
 - Where runs overlap, the one that saves the most lines wins, then the shorter motif, then the earlier run. The other keeps what's left of it.
 - A band is left fixed if it's less than half as long as the axis's best band.
@@ -31,4 +33,7 @@
 - If `pack`'s `--out` is the same file as standard output, the report goes to standard error.
 - A kit's list is UTF-8, apart from its comments, and may begin with a byte-order mark. `#` begins a comment only at the start of a line.
 - A kit's refusal names the button's line if it has no state, a picture's line if that's unreadable, has the wrong size or would be overwritten, and a state's line if its check fails.
+- A range's numbers are digits alone, with no sign, and no blank beside the `-`.
+- Of a button's wrong ranges, a refusal names the first that's malformed, or else the first that runs past the artwork, reaches into the border or overlaps an earlier one, or else the first whose lines differ or hold ornament.
+- If an output's name in a kit's folder is a symbolic link, its save fails. The folder itself may be a link.
 - A kit's report is printed only after every file has been saved.
