@@ -121,7 +121,7 @@ fn flexible_band(run: Run) -> Band {
 }
 
 // Puts the flexible bands in order, with a fixed band in each gap.
-fn fill_with_fixed(flexible: [Band], size: Size) -> List<Band> {
+pub fn fill_with_fixed(flexible: [Band], size: Size) -> List<Band> {
   require every band in flexible { band.end <= size }
   claim covers(result, size)
   claim every band in result {

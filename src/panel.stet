@@ -30,6 +30,11 @@ pub fn Border.equal(width: Size) -> Border {
   Border { left: width, top: width, right: width, bottom: width }
 }
 
+pub type Axis = columns | rows
+
+// The columns or rows in start..end, which this line of a kit's list makes one stretched band.
+pub data Stretch { line: Size, axis: Axis, start: Size, end: Size } where start + 2 <= end
+
 pub type Problem =
   | wrong_artwork_size(Dimensions)
   | wrong_ornament_size(ornament: Dimensions, art: Dimensions)
@@ -151,7 +156,12 @@ pub fn Panel.new(art: Picture, ornament: Picture?, border: Size?) -> Panel {
 }
 
 // Makes a panel for each state of one button. A mark in any layer is ornament in every state.
-pub fn in_step(states: [Picture], layers: [Picture], border: Border?) -> List<Panel> {
+pub fn in_step(
+  states: [Picture],
+  layers: [Picture],
+  border: Border?,
+  stretches: [Stretch] = [],
+) -> List<Panel> {
   require states.size >= 1 and fits_format(states[0])
   require every art in states { art.has_size_of(states[0]) }
   require every layer in layers { layer.has_size_of(states[0]) }
@@ -175,9 +185,21 @@ pub fn in_step(states: [Picture], layers: [Picture], border: Border?) -> List<Pa
 
   across = border.map(edges => Ends { first: edges.left, last: edges.right })
   down = border.map(edges => Ends { first: edges.top, last: edges.bottom })
-  columns = shared_columns(states, layers, states[0].width, across)
-  rows = shared_rows(states, layers, states[0].rows.size, down)
+  (width, height) = (states[0].width, states[0].rows.size)
+  columns =
+    given_bands(stretches, :columns, width) else shared_columns(states, layers, width, across)
+  rows = given_bands(stretches, :rows, height) else shared_rows(states, layers, height, down)
   states.map(art => cut(art, columns, rows))
+}
+
+// Returns none if the designer gave no range on this axis.
+fn given_bands(stretches: [Stretch], axis: Axis, size: Size) -> List<Band>? {
+  given = stretches.filter(range => range.axis == axis).map(range => range.band())
+  if given.is_empty() { none } else { bands.fill_with_fixed(given, size) }
+}
+
+fn Stretch.band(self) -> Band {
+  Band { kind: :stretched, start: @start, end: @end, stored: 1 }
 }
 
 // Each column is taken from all the states together, so two are identical only if they are in each.

@@ -109,3 +109,36 @@ test "two states have the bands that the rules in NOTES.md choose for their pair
     }
   }
 }
+
+fn stretch(axis: Axis, start: Size, end: Size) -> Stretch { Stretch { line: 1, axis, start, end } }
+
+test "each range is its own band, however short, at an edge or touching another" {
+  states = ["a", "b"].map(color => sketch("{color.repeat(16)} ".repeat(4)))
+  ranges = [
+    stretch(:columns, 12, 16),
+    stretch(:columns, 0, 2),
+    stretch(:rows, 0, 2),
+    stretch(:columns, 4, 12),
+  ]
+  for made in in_step(states, [], none, ranges) {
+    expect shape(made.columns)
+      == [(:stretched, 2, 1), (:fixed, 4, 2), (:stretched, 12, 1), (:stretched, 16, 1)]
+    expect shape(made.rows) == [(:stretched, 2, 1), (:fixed, 4, 2)]
+  }
+}
+
+test "beside a range nothing repeats, and the other axis has the bands that it had" {
+  border: Border? = each(none, Border.equal(0), Border.equal(1))
+  word = "aaabcbcbcdeeeef"
+  art = Picture {
+    width: word.size,
+    rows: word.bytes.map(down => word.bytes.map(across => 256 * u32(down) + u32(across))),
+  }
+
+  found = in_step([art], [], border)[0]
+  wide = in_step([art], [], border, [stretch(:columns, 11, 13)])[0]
+  tall = in_step([art], [], border, [stretch(:rows, 11, 13)])[0]
+  expect shape(wide.columns) == [(:fixed, 11, 11), (:stretched, 13, 1), (:fixed, 15, 2)]
+  expect tall.rows == wide.columns
+  expect wide.rows == found.rows and tall.columns == found.columns
+}
