@@ -273,7 +273,7 @@ fn cut(art: Picture, columns: [Band], rows: [Band]) -> Panel {
   Panel { columns, rows, stored: art.select(stored_lines(columns), stored_lines(rows)) }
 }
 
-fn is_mark(pixel: Pixel) -> Bool { (pixel & 0xff) != 0 }
+pub fn is_mark(pixel: Pixel) -> Bool { (pixel & 0xff) != 0 }
 
 pub fn stored_lines(axis: [Band]) -> List<Size> {
   claim result == kept_lines(axis)
