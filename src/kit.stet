@@ -2,13 +2,14 @@
 import cli
 import io
 import system
-import ./kit_list { Button, Name, Source }
+import ./kit_list { Button, Fault, Name, Source }
 import ./overwrite { Identity }
 import ./panel { Panel }
 import ./panel_format
 import ./picture { Dimensions, Picture }
 import ./picture_file
 import ./report
+import ./stretch
 import ./trial
 
 const sizes_name = "sizes.csv"
@@ -34,11 +35,12 @@ spec fn has_passed(file: [u8], made: Panel, art: Picture) -> Bool {
     and trial.verify(file, made, art) returned _
 }
 
-// The files hold the panels that were planned together, from the button's own pictures and border.
+// The files hold the panels that were planned together, from just what the button's lines give.
 spec fn was_packed_as(list: cli.File, button: Button, packed: Packed) -> Bool {
   files = packed.files
-  any panel.in_step(states, layers, border) returned panels {
+  any panel.in_step(states, layers, border, stretches) returned panels {
     border == button.border
+      and stretches == button.stretches
       and button.layers.size == layers.size
       and button.states.size == states.size
       and states.size == panels.size
@@ -206,7 +208,11 @@ fn pack_button(list: cli.File, button: Button, outputs: Set<Identity>) -> Packed
     layers.push(read_matching(list, source, outputs, size))
   }
 
-  panels = panel.in_step(states, layers, button.border)
+  stretch.check(button.stretches, states, layers, button.border) catch e {
+    fail Fault { line: e.line, reason: e.reason.message }
+  }
+
+  panels = panel.in_step(states, layers, button.border, button.stretches)
   var files = List<List<u8>>(), sizes = List<Text>()
   for at, planned in panels {
     invariant sizes.size == at and every done, line in sizes {

@@ -316,3 +316,153 @@ test "whatever fails, each file is old or new, and a new sizes.csv has new panel
 test "two runs of one kit can share a folder" with scenarios {
   with_list(ok_list, () => check_concurrent("kit kit.txt -o out", "kit kit.txt -o out"))
 }
+
+// A gem sits on the top edge, and the hovered state has a glint below it, to the left.
+const top_edge = ".oooooooggooooooo."
+const bottom_edge = ".oooooooooooooooo."
+const gem_normal = "{top_edge} oaaaaaaaggaaaaaaao {"oaaaaaaaaaaaaaaaao ".repeat(4)} {bottom_edge}"
+const gem_hover = "{top_edge} owvwvbbbggbbbbbbbo {"obbbbbbbbbbbbbbbbo ".repeat(4)} {bottom_edge}"
+
+fn with_ranges(list: Str, scene: fn()) {
+  pictures: List<(Str, Text)> = [
+    ("ok", gem_normal),
+    ("hover", gem_hover),
+    ("gem", "........mm........ ".repeat(2) + ".................. ".repeat(5)),
+    ("dash", "oxyxyxyxyo {"oaaaaaaaao ".repeat(6)} oxyxyxyxyo"),
+    ("flat", "aaaaaaaaaaaaaaaa ".repeat(4)),
+    ("bar", "ooaaaaaaoo ".repeat(3)),
+  ]
+
+  with_list(list, () => {
+    for (name, art) in pictures { write_file("{name}.panel", old_panel(art, 1)) }
+    scene()
+  })
+}
+
+const gem_list = "button ok\nstate normal ok.panel\nstate hover hover.panel\nornament gem.panel\n"
+
+test "equal ranges keep a gem in the middle, and a glint isn't tiled" with scenarios {
+  expected = """
+    ok: normal, hover
+    original size 18x7, minimum size 14x4, 272 bytes
+    columns
+      0-4         fixed
+      5-7         stretched
+      8-9         fixed
+      10-12       stretched
+      13-17       fixed
+    rows
+      0-1         fixed
+      2-5         stretched
+      6           fixed
+
+    """
+  with_ranges("{gem_list}stretch columns 5-7\nstretch columns 10-12\n", () => {
+    expect run_command("kit kit.txt --out ship") == CommandResult { stdout: expected }
+    expect read_file("ship/sizes.csv")
+      == "{report.sizes_header}ok.normal.panel,18,7,14,4,both\nok.hover.panel,18,7,14,4,both\n"
+
+    wide = old_module.draw(saved("ship/ok.hover.panel"), Dimensions { width: 30, height: 7 })
+    expect wide.rows[1] == sketch("owvwvbbbbbbbbbggbbbbbbbbbbbbbo").rows[0]
+  })
+}
+
+test "a range changes neither the other axis nor another button" with scenarios {
+  list = "button dashed\n  stretch\trows  3-4\r\n  state normal dash.panel\n"
+    + "button found\n  state normal dash.panel\n"
+  expected = """
+    dashed: normal
+    original size 10x8, minimum size 4x7, 150 bytes
+    columns
+      0           fixed
+      1-8         repeated every 2
+      9           fixed
+    rows
+      0-2         fixed
+      3-4         stretched
+      5-7         fixed
+    found: normal
+    original size 10x8, minimum size 4x3, 86 bytes
+    columns
+      0           fixed
+      1-8         repeated every 2
+      9           fixed
+    rows
+      0           fixed
+      1-6         stretched
+      7           fixed
+
+    """
+  with_ranges(list, () => {
+    expect run_command("kit kit.txt --out ship") == CommandResult { stdout: expected }
+    expect run_command("pack dash.panel -o alone").exit_code == 0
+    expect saved("ship/found.normal.panel") == saved("alone")
+  })
+}
+
+test "ranges may come in any order, touch, and lie in the outer quarter" with scenarios {
+  list = "button flat\nstretch columns 12-15\nstate normal flat.panel\nstretch columns 0-1\n"
+    + "stretch rows 0-1\nstretch columns 4-11\n"
+  expected = """
+    flat: normal
+    original size 16x4, minimum size 5x3, 98 bytes
+    columns
+      0-1         stretched
+      2-3         fixed
+      4-11        stretched
+      12-15       stretched
+    rows
+      0-1         stretched
+      2-3         fixed
+
+    """
+  with_ranges(list, () => {
+    expect run_command("kit kit.txt --out ship") == CommandResult { stdout: expected }
+  })
+}
+
+test "a range may fill the room between the borders" with scenarios {
+  list = "button bar\nstate normal bar.panel\nborder 3 0 2 0\nstretch columns 3-7\nstretch rows 0-2"
+  expected = """
+    bar: normal
+    original size 10x3, minimum size 6x1, 52 bytes
+    columns
+      0-2         fixed
+      3-7         stretched
+      8-9         fixed
+    rows
+      0-2         stretched
+
+    """
+  with_ranges(list, () => {
+    expect run_command("kit kit.txt --out ship") == CommandResult { stdout: expected }
+  })
+}
+
+test "a wrong range refuses the kit, by its line" with scenarios {
+  flat = "button flat\nstate normal flat.panel\n"
+  detail = "the range's columns or rows aren't identical in every state, so it can't stretch"
+  (list, message): (Text, Text) = each(
+    (
+      "{flat}stretch columns 8-11\nstretch rows 1-2\nstretch columns 4-8\n",
+      "line 5: the range overlaps an earlier one",
+    ),
+    (
+      "button good\nstate normal flat.panel\n\nbutton flat\nstretch rows 2-4\nstate normal flat.panel",
+      "line 5: the range runs past the artwork",
+    ),
+    (
+      "button bar\nstate normal bar.panel\nstretch columns 3-7\nborder 2 0 3 0\n",
+      "line 3: the range reaches into the border",
+    ),
+    (
+      "{flat}stretch rows 1-2\nstretch columns 5-5\n",
+      "line 4: expected columns or rows, then FIRST-LAST, with FIRST below LAST",
+    ),
+    ("{gem_list}stretch columns 8-9", "line 5: the range holds ornament, which has to stay fixed"),
+    ("{gem_list}stretch columns 10-12\nstretch columns 4-7", "line 6: {detail}"),
+    ("{gem_list}stretch rows 5-6", "line 5: {detail}"),
+  )
+
+  with_ranges(list, () => expect_refusal(message))
+}

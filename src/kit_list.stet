@@ -1,5 +1,5 @@
 // Parses the list of a kit's buttons.
-import ./panel { Border }
+import ./panel { Axis, Border, Stretch }
 
 const blanks = ascii_set(" \t")
 const line_padding = ascii_set(" \t\r")
@@ -15,8 +15,13 @@ pub data Source { line: Size, path: Text }
 
 pub data State { name: Name, source: Source }
 
-pub data Button { name: Name, states: List<State>, layers: List<Source>, border: Border? }
-  where states.size >= 1
+pub data Button {
+  name: Name,
+  states: List<State>,
+  layers: List<Source>,
+  border: Border?,
+  stretches: List<Stretch>,
+} where states.size >= 1
 
 // Why a kit is refused, and the line that's to blame. Lines are counted from 1.
 pub data Fault { line: Size, reason: LogLine }
@@ -64,7 +69,7 @@ fn parse_button(heading: Entry, owned: [Entry]) -> Button {
   name = heading.name(heading.rest)
 
   var states = List<State>(), state_names = Set<Name>(), layers = List<Source>()
-  var border: Border? = none
+  var border: Border? = none, stretches = List<Stretch>()
   for entry in owned {
     match entry.keyword {
       "state" => {
@@ -80,12 +85,17 @@ fn parse_button(heading: Entry, owned: [Entry]) -> Button {
         border = parse_border(entry.rest)
           else fail entry.fault("a border is one number of pixels, or four")
       }
-      else => fail entry.fault("expected button, state, ornament or border")
+      "stretch" => {
+        range = parse_stretch(entry)
+          else fail entry.fault("expected columns or rows, then FIRST-LAST, with FIRST below LAST")
+        stretches.push(range)
+      }
+      else => fail entry.fault("expected button, state, ornament, border or stretch")
     }
   }
 
   if states.is_empty() { fail heading.fault("the button {name} has no state") }
-  Button { name, states, layers, border }
+  Button { name, states, layers, border, stretches }
 }
 
 fn parse_border(text: Str) -> Border? {
@@ -99,6 +109,15 @@ fn parse_border(text: Str) -> Border? {
     [left, top, right, bottom] => Border { left, top, right, bottom }
     else => none
   }
+}
+
+fn parse_stretch(entry: Entry) -> Stretch? {
+  (word, numbers) = cut_word(entry.rest)
+  (first, some(last)) = numbers.cut('-') else return none
+  start = try Size.of(try first.parse_digits(10))
+  end = try Size.of(try (try last.parse_digits(10)).checked_add(1))
+  if end - start < 2 { return none }
+  Stretch { line: entry.line, axis: try Axis.from_name(word), start, end }
 }
 
 // Returns the first word, and what follows the blanks after it.

@@ -27,12 +27,14 @@ test "a button owns the lines up to the next, in any order" {
       states: [state("normal", 4, "art/ok.png"), state("hover", 7, "art/ok hover.png")],
       layers: [Source { line: 3, path: "art/gem.png" }, Source { line: 8, path: "/art/#2.png" }],
       border: Border { left: 1, top: 2, right: 3, bottom: 4 },
+      stretches: [],
     },
     Button {
       name: "tick-box_2",
       states: [state("normal", 10, "../tick.png")],
       layers: [],
       border: none,
+      stretches: [],
     },
   ]
 }
@@ -55,6 +57,18 @@ test "spaces and tabs separate words, and with CRs are ignored at a line's ends"
 test "a border of one number is read as --border is" {
   (word, width) = each(("0", 0), ("8", 8), ("+8", 8), ("008", 8), ("72057594037927936", 1 << 56))
   expect parse("button ok\nstate on a\nborder {word}")[0].border == Border.equal(width)
+}
+
+test "a button's ranges are kept in order, with both their ends" {
+  list = "button a\nstretch columns 54-61\nstate on a\n\tstretch\trows  00-01 \r\n"
+    + "button b\nstate on a\nstretch columns 0-65534"
+  expect parse(list).map(button => button.stretches) == [
+    [
+      Stretch { line: 2, axis: :columns, start: 54, end: 62 },
+      Stretch { line: 4, axis: :rows, start: 0, end: 2 },
+    ],
+    [Stretch { line: 7, axis: :columns, start: 0, end: 65_535 }],
+  ]
 }
 
 test "a byte-order mark is skipped, and so is a comment in any encoding" {
@@ -94,6 +108,29 @@ test "a wrong line is refused by its number" {
     "border 72057594037927937",
     "border 99999999999999999999",
     "border 1\r2 3 4",
+    "stretch",
+    "stretch 1-2",
+    "stretch columns",
+    "stretch column 1-2",
+    "stretch Rows 1-2",
+    "stretch rows 1",
+    "stretch rows 1-",
+    "stretch rows -2",
+    "stretch rows 2-2",
+    "stretch rows 2-1",
+    "stretch rows -1-2",
+    "stretch rows +1-2",
+    "stretch rows 1-+2",
+    "stretch rows 1--2",
+    "stretch rows 1 - 2",
+    "stretch rows 1-2-3",
+    "stretch rows 1-2 4-5",
+    "stretch rows 1-2 # comment",
+    "stretch rows 1-2.5",
+    "stretch rows 1-72057594037927936",
+    "stretch rows 1-9223372036854775807",
+    "stretch rows 1-18446744073709551615",
+    "stretch rows 99999999999999999999-2",
     "frame 8",
     "\u{c}",
   )
@@ -102,6 +139,7 @@ test "a wrong line is refused by its number" {
 }
 
 expect wrong_line("\nstate on a\nbutton ok\nstate on a") == 2
+expect wrong_line("stretch rows 1-2\nbutton ok\nstate on a") == 1
 expect wrong_line("border 1\nbutton ok\nstate on a") == 1
 expect wrong_line("button ok\nborder 1\nstate on a\nborder 1") == 4
 expect wrong_line("button a\nstate on a\nbutton b\nstate on a\nbutton a\nstate off a") == 5
