@@ -164,6 +164,37 @@ test "drawn at any one size, generated states take each pixel from the same plac
   }
 }
 
+test "drawn at any size, each line outside the given ranges appears just once" (
+  first: (Shade, Copies),
+  parts: List<(Shade, Copies)>,
+  extra: u8,
+) {
+  // Each part is a gap and then a range. The artwork is plain, so any of it could have grown.
+  axis = each(panel.Axis.all)
+  var ranges = List<panel.Stretch>(), length = 0
+  for (gap, copies) in [first] + parts.first_items(7) {
+    start = length + gap
+    length = start + 1 + copies
+    ranges.insert(0, panel.Stretch { line: 1, axis, start, end: length })
+  }
+
+  length += each(0, 3)
+  art = sketch(if axis is :columns { "a".repeat(length) } else { "a ".repeat(length) })
+  made = panel.in_step([art], [], none, ranges)[0]
+  verify(made.encode(), made, art)
+
+  minimum = length - ranges.sum(range => range.end - range.start - 1)
+  for side in [minimum, minimum + 1, length - 1, length + 1, minimum + extra] {
+    (width, height) = if axis is :columns { (side, 1) } else { (1, side) }
+    places = places_drawn(made, Dimensions { width, height })
+    for at in 0..length {
+      if not ranges.any(range => range.start <= at < range.end) {
+        expect places.count(place => place == u32(at)) == 1
+      }
+    }
+  }
+}
+
 // Draws the panel with each stored pixel replaced by its place in the artwork.
 fn places_drawn(made: Panel, size: Dimensions) -> List<Pixel> {
   width = made.columns.sum(band => band.length())
