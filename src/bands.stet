@@ -120,6 +120,15 @@ fn flexible_band(run: Run) -> Band {
   }
 }
 
+// Two bands that have a line in common are the same band.
+pub spec fn are_apart(bands: [Band]) -> Bool {
+  every band in bands {
+    every other in bands {
+      band == other or band.end <= other.start or other.end <= band.start
+    }
+  }
+}
+
 // Puts the flexible bands in order, with a fixed band in each gap.
 pub fn fill_with_fixed(flexible: [Band], size: Size) -> List<Band> {
   require every band in flexible { band.end <= size }
@@ -129,10 +138,19 @@ pub fn fill_with_fixed(flexible: [Band], size: Size) -> List<Band> {
       or (band.kind is :fixed and band.stored == band.end - band.start and band.end <= size)
   }
 
+  claim if are_apart(flexible) {
+    every band in flexible { result.has(band) }
+  }
+
   by_start = Map.of(flexible, band => (band.start, band))
   var bands = List<Band>(), start = 0
   while start < size {
     invariant start <= size and covers(bands, start)
+    invariant if are_apart(flexible) {
+      every band in flexible {
+        start <= band.start or (band.end <= start and bands.has(band))
+      }
+    }
 
     var end = start
     while end < size and not by_start.has(end) { end += 1 }

@@ -121,6 +121,78 @@ pub spec fn has_fixed_border(made: Panel, art: Picture, border: Border) -> Bool 
     and has_fixed_ends(made.rows, art.rows.size, border.top, border.bottom)
 }
 
+// The range is inside the artwork, and clear of the border.
+pub spec fn is_placed(range: Stretch, size: Dimensions, border: Border?) -> Bool {
+  match range.axis {
+    :columns => range.end <= size.width
+      and if border is some(edges) {
+        edges.left <= range.start and range.end <= size.width - edges.right
+      }
+    :rows => range.end <= size.height
+      and if border is some(edges) {
+        edges.top <= range.start and range.end <= size.height - edges.bottom
+      }
+  }
+}
+
+pub spec fn have_no_overlap(stretches: [Stretch]) -> Bool {
+  every later, range in stretches {
+    every earlier in 0..later {
+      other = stretches[earlier]
+      other.axis != range.axis or other.end <= range.start or range.end <= other.start
+    }
+  }
+}
+
+pub spec fn has_identical_lines(range: Stretch, art: Picture) -> Bool {
+  match range.axis {
+    :columns => range.end <= art.width and every row in art.rows {
+      every x in range.start..range.end { row[x] == row[range.start] }
+    }
+    :rows => range.end <= art.rows.size
+      and every y in range.start..range.end { art.rows[y] == art.rows[range.start] }
+  }
+}
+
+pub spec fn is_unmarked(range: Stretch, layer: Picture) -> Bool {
+  every y, row in layer.rows {
+    every x, pixel in row {
+      at = if range.axis is :columns { x } else { y }
+      if range.start <= at < range.end { pixel % 256 == 0 }
+    }
+  }
+}
+
+// Each range can be a stretched band without breaking a rule for any state's panel.
+pub spec fn can_stretch(
+  stretches: [Stretch],
+  states: [Picture],
+  layers: [Picture],
+  border: Border?,
+) -> Bool {
+  states.size >= 1 and have_no_overlap(stretches) and every range in stretches {
+    is_placed(range, states[0].size(), border)
+      and every art in states { has_identical_lines(range, art) }
+      and every layer in layers { is_unmarked(range, layer) }
+  }
+}
+
+spec fn is_band_of(band: Band, range: Stretch) -> Bool {
+  band.kind is :stretched and band.start == range.start and band.end == range.end
+}
+
+// Each range on this axis is one stretched band. If it has any, nothing else grows or shrinks.
+spec fn follows_ranges(made: [Band], stretches: [Stretch], axis: Axis) -> Bool {
+  every range in stretches {
+    if range.axis == axis {
+      any band in made { is_band_of(band, range) } and every band in made {
+        band.kind is :fixed
+          or any given in stretches { given.axis == axis and is_band_of(band, given) }
+      }
+    }
+  }
+}
+
 pub fn fits_format(art: Picture) -> Bool {
   claim result == (1 <= art.width <= 65_535 and 1 <= art.rows.size <= 65_535)
 
@@ -165,6 +237,7 @@ pub fn in_step(
   require states.size >= 1 and fits_format(states[0])
   require every art in states { art.has_size_of(states[0]) }
   require every layer in layers { layer.has_size_of(states[0]) }
+  proved require can_stretch(stretches, states, layers, border)
   claim never panics
   claim terminates
   claim result.size == states.size
@@ -183,17 +256,71 @@ pub fn in_step(
     every made in result { has_fixed_border(made, states[0], edges) }
   }
 
+  claim every made in result {
+    follows_ranges(made.columns, stretches, :columns)
+      and follows_ranges(made.rows, stretches, :rows)
+  }
+
   across = border.map(edges => Ends { first: edges.left, last: edges.right })
   down = border.map(edges => Ends { first: edges.top, last: edges.bottom })
   (width, height) = (states[0].width, states[0].rows.size)
   columns =
     given_bands(stretches, :columns, width) else shared_columns(states, layers, width, across)
   rows = given_bands(stretches, :rows, height) else shared_rows(states, layers, height, down)
+  prove every art in states {
+    every range in stretches {
+      if range.axis is :columns {
+        every x in range.start..range.end { columns_of(art)[x] == columns_of(art)[range.start] }
+      }
+    }
+  }
+
+  prove every art in states {
+    every band in columns { is_true_to(band, columns_of(art)) }
+  }
+
+  prove every art in states {
+    every band in rows { is_true_to(band, art.rows) }
+  }
+
+  prove every layer in layers {
+    every y, row in layer.rows {
+      every x, pixel in row {
+        if pixel % 256 != 0 { is_fixed(columns, x) and is_fixed(rows, y) }
+      }
+    }
+  }
+
+  prove if border is some(edges) {
+    has_fixed_ends(columns, width, edges.left, edges.right)
+      and has_fixed_ends(rows, height, edges.top, edges.bottom)
+  }
+
   states.map(art => cut(art, columns, rows))
 }
 
 // Returns none if the designer gave no range on this axis.
 fn given_bands(stretches: [Stretch], axis: Axis, size: Size) -> List<Band>? {
+  proved require have_no_overlap(stretches)
+  proved require every range in stretches {
+    if range.axis == axis { range.end <= size }
+  }
+
+  claim (result is none) == every range in stretches { range.axis != axis }
+  claim if result is some(made) { covers(made, size) and follows_ranges(made, stretches, axis) }
+  claim if result is some(made) {
+    every band in made {
+      band.end <= size and band.stored == panel_format.smallest_band_length(band)
+    }
+  }
+
+  claim if result is some(made) {
+    every band in made {
+      band.kind is :fixed
+        or any range in stretches { range.axis == axis and is_band_of(band, range) }
+    }
+  }
+
   given = stretches.filter(range => range.axis == axis).map(range => range.band())
   if given.is_empty() { none } else { bands.fill_with_fixed(given, size) }
 }

@@ -18,6 +18,7 @@ pub fn check(stretches: [Stretch], states: [Picture], layers: [Picture], border:
   require states.size >= 1
   require every art in states { art.has_size_of(states[0]) }
   require every layer in layers { layer.has_size_of(states[0]) }
+  claim succeeds == panel.can_stretch(stretches, states, layers, border)
 
   check_places(stretches, states[0].size(), border)
   for range in stretches {
@@ -27,9 +28,16 @@ pub fn check(stretches: [Stretch], states: [Picture], layers: [Picture], border:
 }
 
 fn check_places(stretches: [Stretch], size: Dimensions, border: Border?) {
+  claim succeeds
+    == (panel.have_no_overlap(stretches)
+      and every range in stretches { panel.is_placed(range, size, border) })
+
   edges = border else Border.equal(0)
   var taken = Set<(Axis, Size)>()
-  for range in stretches {
+  for index, range in stretches {
+    invariant panel.have_no_overlap(stretches[..index])
+    invariant every place: (Axis, Size) { taken.has(place) == is_in_any(stretches[..index], place) }
+
     (length, before, after) = match range.axis {
       :columns => (size.width, edges.left, edges.right)
       :rows => (size.height, edges.top, edges.bottom)
@@ -37,14 +45,40 @@ fn check_places(stretches: [Stretch], size: Dimensions, border: Border?) {
 
     if range.end > length { fail misfit(range, :past_artwork) }
     if range.start < before or range.end > length - after { fail misfit(range, :in_border) }
+    prove every other in stretches[..index] {
+      if other.axis == range.axis and other.start < range.end and range.start < other.end {
+        taken.has((range.axis, max(other.start, range.start)))
+      }
+    }
+
     for at in range.start..range.end {
+      invariant every place: (Axis, Size) {
+        taken.has(place)
+          == (is_in_any(stretches[..index], place)
+            or (place.0 == range.axis and range.start <= place.1 < at))
+      }
+
+      invariant every other in stretches[..index] {
+        other.axis != range.axis
+          or other.end <= range.start
+          or at <= other.start
+          or at == range.start
+      }
+
       if taken.has((range.axis, at)) { fail misfit(range, :overlaps) }
       taken.add((range.axis, at))
     }
   }
 }
 
+spec fn is_in_any(stretches: [Stretch], place: (Axis, Size)) -> Bool {
+  any range in stretches { range.axis == place.0 and range.start <= place.1 < range.end }
+}
+
 fn has_mark(range: Stretch, layer: Picture) -> Bool {
+  proved require panel.is_placed(range, layer.size(), none)
+  claim result == not panel.is_unmarked(range, layer)
+
   match range.axis {
     :columns => layer.rows.any(row => row[range.start..range.end].any(pixel => is_mark(pixel)))
     :rows => layer.rows[range.start..range.end].any(row => row.any(pixel => is_mark(pixel)))
@@ -52,6 +86,9 @@ fn has_mark(range: Stretch, layer: Picture) -> Bool {
 }
 
 fn is_plain(range: Stretch, art: Picture) -> Bool {
+  proved require panel.is_placed(range, art.size(), none)
+  claim result == panel.has_identical_lines(range, art)
+
   match range.axis {
     :columns =>
       art.rows.all(row => row[range.start..range.end].all(pixel => pixel == row[range.start]))
