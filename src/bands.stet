@@ -145,6 +145,7 @@ pub fn fill_with_fixed(flexible: [Band], size: Size) -> List<Band> {
   by_start = Map.of(flexible, band => (band.start, band))
   var bands = List<Band>(), start = 0
   while start < size {
+    // The lines before `start` have their bands, and no flexible band has been passed over.
     invariant start <= size and covers(bands, start)
     invariant if are_apart(flexible) {
       every band in flexible {

@@ -228,6 +228,7 @@ pub fn Panel.new(art: Picture, ornament: Picture?, border: Size?) -> Panel {
 }
 
 // Makes a panel for each state of one button. A mark in any layer is ornament in every state.
+// The ranges have to have passed `stretch.check`.
 pub fn in_step(
   states: [Picture],
   layers: [Picture],
@@ -267,6 +268,8 @@ pub fn in_step(
   columns =
     given_bands(stretches, :columns, width) else shared_columns(states, layers, width, across)
   rows = given_bands(stretches, :rows, height) else shared_rows(states, layers, height, down)
+
+  // Columns that match in every row are identical.
   prove every art in states {
     every range in stretches {
       if range.axis is :columns {
@@ -275,6 +278,7 @@ pub fn in_step(
     }
   }
 
+  // Whether they were given or found, each axis's bands keep every rule.
   prove every art in states {
     every band in columns { is_true_to(band, columns_of(art)) }
   }

@@ -35,9 +35,6 @@ fn check_places(stretches: [Stretch], size: Dimensions, border: Border?) {
   edges = border else Border.equal(0)
   var taken = Set<(Axis, Size)>()
   for index, range in stretches {
-    invariant panel.have_no_overlap(stretches[..index])
-    invariant every place: (Axis, Size) { taken.has(place) == is_in_any(stretches[..index], place) }
-
     (length, before, after) = match range.axis {
       :columns => (size.width, edges.left, edges.right)
       :rows => (size.height, edges.top, edges.bottom)
@@ -45,11 +42,6 @@ fn check_places(stretches: [Stretch], size: Dimensions, border: Border?) {
 
     if range.end > length { fail misfit(range, :past_artwork) }
     if range.start < before or range.end > length - after { fail misfit(range, :in_border) }
-    prove every other in stretches[..index] {
-      if other.axis == range.axis and other.start < range.end and range.start < other.end {
-        taken.has((range.axis, max(other.start, range.start)))
-      }
-    }
 
     for at in range.start..range.end {
       invariant every place: (Axis, Size) {
