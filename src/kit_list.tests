@@ -118,6 +118,7 @@ test "a wrong line is refused by its number" {
     "stretch rows -2",
     "stretch rows 2-2",
     "stretch rows 2-1",
+    "stretch rows 9-0",
     "stretch rows -1-2",
     "stretch rows +1-2",
     "stretch rows 1-+2",
