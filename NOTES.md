@@ -19,7 +19,7 @@
 
 ## Other rules
 - Pixels are identical only if all four channels are, so transparent pixels with different hidden colors differ.
-- A button's states share one set of bands. Two lines are identical only if they are in every state, and then the rules below choose the bands. A lone state gives the same bytes as `pack`.
+- A button's states share one set of bands. Two lines are identical only if they are in every state, and then the rules below choose the bands. A lone state with no range gives the same bytes as `pack`.
 - Each `stretch` range is one stretched band, and the rest of its axis is fixed. The next four rules are only for an axis that has no range.
 - A band needs at least two identical lines, or two whole copies of a motif. A part of a motif that's left over is fixed.
 - Where runs overlap, the one that saves the most lines wins, then the shorter motif, then the earlier run. The other keeps what's left of it.
