@@ -78,6 +78,35 @@ test "the saved panel keeps both the ornament and the border when it's drawn wid
   })
 }
 
+// Packs a row of artwork as out.panel, and expects this report of its sizes and its columns.
+fn expect_row_report(row: Str, options: Str, sizes_and_columns: Str) {
+  rows = "rows (nothing stretches or repeats, so the height can't change)\n  0           fixed"
+  write_file("art.panel", OldModule.save(sketch(row).flat(), u32(row.size), 1, 0))
+  expect run_command("pack art.panel -o out.panel {options}")
+    == CommandResult { stdout: "{sizes_and_columns}\n{rows}\n" }
+}
+
+test "symmetric artwork grows on both sides of its gem, or on neither" with scenarios {
+  both = """
+    original size 37x1, minimum size 29x1, 154 bytes
+    columns
+      0           fixed
+      1-8         repeated every 4
+      9-25        fixed
+      26-33       repeated every 4
+      34-36       fixed
+    """
+  neither = """
+    original size 45x1, minimum size 45x1, 198 bytes
+    columns (nothing stretches or repeats, so the width can't change)
+      0-44        fixed
+    """
+  with_tool(() => {
+    expect_row_report("#..==..==..abcdefg*gfedcba..==..==..#", "", both)
+    expect_row_report("#..==..==..abcdefghijk*kjihgfedcba..==..==..#", "", neither)
+  })
+}
+
 test "pack takes panels as artwork and as ornament, whatever their names" with scenarios {
   with_tool(() => {
     for name in ["art.png", "marks.png"] {
