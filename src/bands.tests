@@ -62,6 +62,24 @@ test "a thick outline doesn't stretch, even if nothing else can" {
   expect divided("###aaaaaa###") == "###<aaaaaa>###"
 }
 
+fn grows(lines: [Int]) -> Bool {
+  divide(lines, List.filled(lines.size, false), none).any(band => band.kind is not :fixed)
+}
+
+test "a run and its mirror image both grow, unless they lie wholly in the outer quarter" {
+  size = each(2..=40)
+  for end in 2..=size {
+    for start in 0..end {
+      for period in 1..=(end - start) / 2 {
+        // Each line outside the run is unlike any other.
+        lines = List.filled_by(size, at => if start <= at < end { at % period } else { size + at })
+        is_frame = 4 * end <= size or 4 * (size - start) <= size
+        expect (lines, grows(lines), grows(lines.reversed())) == (lines, not is_frame, not is_frame)
+      }
+    }
+  }
+}
+
 test "a border replaces the guess" {
   expect divided("####aaaa####", 4) == "####<aaaa>####"
   expect divided("aaaaaa", 2) == "aa<aa>aa"

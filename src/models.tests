@@ -45,7 +45,7 @@ pub fn model_bands_in(text: Str, border: (Size, Size)?) -> List<(Int, Int, Int)>
     if copies < 2 { continue }
 
     (start, end) = (left[0], left[0] + copies * period)
-    is_in_outer_quarter = 4 * end <= size or 4 * start >= 3 * size
+    is_in_outer_quarter = left.all(at => 4 * (at + 1) <= size) or left.all(at => 4 * at >= 3 * size)
     if border is none and is_in_outer_quarter { continue }
     if chosen.first() is some(best) and 2 * (end - start) < best.1 - best.0 { continue }
 
