@@ -1,7 +1,7 @@
 # Notes
 
 ## Open questions
-- **Should a `stretch` range be refused if its lines differ, or hold ornament?** It is, for that line's number. The ticket makes each range a stretched band, but there that would break rule 2 or 3, and those come first. Stretching only a part of the range would hide the mistake.
+None.
 
 ## Rules that must always hold
 1. Drawn at its original size, my panel matches my artwork pixel for pixel.
@@ -15,7 +15,7 @@
 9. A refused kit changes nothing on disk.
 10. The panel format and the old module's drawing never change, since my customers have them.
 11. On an axis where I give ranges, nothing outside them ever grows or shrinks.
-12. A button with no `stretch` line packs to the same bytes as it did before there were any.
+12. A panel's bytes stay the same from one version to the next, unless I've asked for a change to its bands.
 
 ## Other rules
 - Pixels are identical only if all four channels are, so transparent pixels with different hidden colors differ.
@@ -24,7 +24,7 @@
 - A band needs at least two identical lines, or two whole copies of a motif. A part of a motif that's left over is fixed.
 - Where runs overlap, the one that saves the most lines wins, then the shorter motif, then the earlier run. The other keeps what's left of it.
 - A band is left fixed if it's less than half as long as the axis's best band.
-- With no border, a band that lies wholly in the outer quarter of its axis is left fixed. Any border, even 0, turns that guess off on both axes.
+- With no border, a run is left fixed if all that it has left lies in the outer quarter at either end of its axis, counting any leftover part of its motif. Any border, even 0, turns that guess off on both axes.
 - A file that begins with `PANL` is read as a panel, whatever its name, and means its drawing at its original size. Its own bands are ignored.
 - A malformed PNG is refused if that leaves any pixel's color or transparency in doubt, even if a viewer shows it.
 - A PNG's gamma and color profile are neither applied nor kept, and an animated one gives only its still picture.

@@ -54,7 +54,7 @@ pub fn divide<T: Key + Copy>(lines: [T], ornament: [Bool], border: Ends?) -> Lis
   size = lines.size
   pinned = List.filled_by(size, at => ornament[at] or is_in_border(at, size, border))
 
-  // A thick outline has identical lines too, so a band has to reach past the outer quarter.
+  // A thick outline has identical lines too, so a run has to reach past the outer quarter.
   rim = if border is none { size / 4 } else { 0 }
   candidates = runs.find(lines, pinned)
   flexible = choose_flexible(candidates, size, rim)
@@ -80,10 +80,10 @@ fn choose_flexible(candidates: [Run], size: Size, rim: Size) -> List<Band> {
   var chosen = List<Band>(), taken = List.filled(size, false)
   for candidate in candidates.sorted_by(run => (run.period - run.length(), run.period, run.start)) {
     run = free_part(candidate, taken) else continue
-    band = flexible_band(run)
-    if band.end <= rim or band.start >= size - rim { continue }
+    if run.end <= rim or run.start >= size - rim { continue }
 
     // Beside a long run, a short one is likely to be part of a drawing, such as a gem's flat top.
+    band = flexible_band(run)
     if chosen.first() is some(best) and 2 * band.length() < best.length() { continue }
 
     for at in run.start..run.end { taken[at] = true }
