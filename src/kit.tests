@@ -158,6 +158,29 @@ test "each button is packed in order, from paths beside the list" with scenarios
   })
 }
 
+test "an icon that runs down a button's states isn't tiled" with scenarios {
+  expected = """
+    pause: normal, hover
+    original size 3x44, minimum size 3x18, 254 bytes
+    columns (nothing stretches or repeats, so the width can't change)
+      0-2         fixed
+    rows
+      0           fixed
+      1-14        stretched
+      15-28       fixed
+      29-42       stretched
+      43          fixed
+
+    """
+  (side, bar) = ("... ".repeat(14), "XXX ".repeat(4))
+  art = "### {side}{bar}{"... ".repeat(6)}{bar}{side}###"
+  with_list("button pause\nstate normal normal.panel\nstate hover hover.panel\nborder 1\n", () => {
+    write_file("normal.panel", old_panel(art, 1))
+    write_file("hover.panel", old_panel(art.replace("X", "Y"), 1))
+    expect run_command("kit kit.txt -o ship") == CommandResult { stdout: expected }
+  })
+}
+
 test "a lone state gives the same bytes and report as pack" with scenarios {
   (lines, options) = each(
     ("", ""),

@@ -86,6 +86,58 @@ fn expect_row_report(row: Str, options: Str, sizes_and_columns: Str) {
     == CommandResult { stdout: "{sizes_and_columns}\n{rows}\n" }
 }
 
+const pause = "#..............XXXX......XXXX..............#"
+
+test "a pause icon stays whole, since each plain side saves more than its motif" with scenarios {
+  expected = """
+    original size 44x1, minimum size 18x1, 110 bytes
+    columns
+      0           fixed
+      1-14        stretched
+      15-28       fixed
+      29-42       stretched
+      43          fixed
+    """
+  with_tool(() => {
+    expect_row_report(pause, "", expected)
+    expect run_command("draw out.panel --width 18 -o small.png") == CommandResult {}
+    expect png_file.decode(saved("small.png")) == sketch("#.XXXX......XXXX.#")
+  })
+}
+
+test "a motif competes with the whole copies that it has left" with scenarios {
+  trimmed = """
+    original size 20x1, minimum size 5x1, 48 bytes
+    columns
+      0-5         stretched
+      6-11        repeated every 3
+      12-19       stretched
+    """
+  beaten = """
+    original size 19x1, minimum size 5x1, 58 bytes
+    columns
+      0-7         stretched
+      8           fixed
+      9-13        stretched
+      14          fixed
+      15-18       stretched
+    """
+  tied = """
+    original size 18x1, minimum size 5x1, 58 bytes
+    columns
+      0-6         stretched
+      7           fixed
+      8-12        stretched
+      13          fixed
+      14-17       stretched
+    """
+  with_tool(() => {
+    expect_row_report("aaaaaaccaccacccccccc", "--border 0", trimmed)
+    expect_row_report("bbbbbbbbcbbbbbcbbbb", "--border 0", beaten)
+    expect_row_report("bbbbbbbcbbbbbcbbbb", "--border 0", tied)
+  })
+}
+
 test "symmetric artwork grows on both sides of its gem, or on neither" with scenarios {
   both = """
     original size 37x1, minimum size 29x1, 154 bytes
