@@ -57,7 +57,7 @@ pub fn divide<T: Key + Copy>(lines: [T], ornament: [Bool], border: Ends?) -> Lis
   // A thick outline has identical lines too, so a run has to reach past the outer quarter.
   rim = if border is none { size / 4 } else { 0 }
   candidates = runs.find(lines, pinned)
-  flexible = choose_flexible(candidates, size, rim)
+  flexible = choose_winners(candidates, size, rim).map(run => flexible_band(run))
   prove every band in flexible { is_true_to(band, lines) and keeps_fixed(band, pinned) } by {
     cut_band_is_true(band, candidates, lines, pinned)
   }
@@ -71,26 +71,59 @@ fn is_in_border(at: Size, size: Size, border: Ends?) -> Bool {
   border is some(ends) and (at < ends.first or at >= size - ends.last)
 }
 
+spec fn is_part_of(part: Run, run: Run) -> Bool {
+  run.start <= part.start and part.end <= run.end and part.period == run.period
+}
+
+spec fn overlap(run: Run, other: Run) -> Bool { run.start < other.end and other.start < run.end }
+
+spec fn lines_in_copies(run: Run) -> Int { (run.end - run.start) / run.period * run.period }
+
+// It saves more lines, or as many with a shorter motif, or else it's just the earlier one.
+spec fn outranks(run: Run, other: Run) -> Bool {
+  (saved, other_saved) = (lines_in_copies(run) - run.period, lines_in_copies(other) - other.period)
+  if saved != other_saved { return saved > other_saved }
+  if run.period != other.period { run.period < other.period } else { run.start < other.start }
+}
+
+// It's a part of a candidate, reaches past the `rim` lines at each end, and has at least half as
+// many lines in its band as the best run has.
+spec fn may_become_band(run: Run, candidates: [Run], size: Int, rim: Int, best: Run?) -> Bool {
+  any candidate in candidates { is_part_of(run, candidate) }
+    and rim < run.end
+    and rim < size - run.start
+    and if best is some(first) { lines_in_copies(first) <= 2 * lines_in_copies(run) }
+}
+
 // Picks runs that don't overlap, beginning with those that save the most lines.
-fn choose_flexible(candidates: [Run], size: Size, rim: Size) -> List<Band> {
-  claim every band in result {
-    any run in candidates { is_cut_from(band, run) }
+fn choose_winners(candidates: [Run], size: Size, rim: Size) -> List<Run> {
+  require every run in candidates { run.end <= size }
+  claim every winner in result {
+    may_become_band(winner, candidates, size, rim, result.first())
+      and not outranks(winner, result[0])
+      and every other in result { other == winner or not overlap(other, winner) }
   }
 
-  var chosen = List<Band>(), taken = List.filled(size, false)
+  // No run, and nothing that's left of one, loses its lines only to runs that it outranks.
+  claim every rival: Run {
+    if may_become_band(rival, candidates, size, rim, result.first()) {
+      any winner in result { overlap(winner, rival) and not outranks(rival, winner) }
+    }
+  }
+
+  var winners = List<Run>(), taken = List.filled(size, false)
   for candidate in candidates.sorted_by(run => (run.period - run.length(), run.period, run.start)) {
     run = free_part(candidate, taken) else continue
     if run.end <= rim or run.start >= size - rim { continue }
 
     // Beside a long run, a short one is likely to be part of a drawing, such as a gem's flat top.
-    band = flexible_band(run)
-    if chosen.first() is some(best) and 2 * band.length() < best.length() { continue }
+    if winners.first() is some(best) and 2 * run.whole_length() < best.whole_length() { continue }
 
     for at in run.start..run.end { taken[at] = true }
-    chosen.push(band)
+    winners.push(run)
   }
 
-  chosen
+  winners
 }
 
 // Returns the first part of the run that isn't taken, if that still holds its motif twice.
@@ -115,7 +148,7 @@ fn flexible_band(run: Run) -> Band {
   Band {
     kind: if run.period == 1 { :stretched } else { :repeated },
     start: run.start,
-    end: run.end - run.length() % run.period,
+    end: run.start + run.whole_length(),
     stored: run.period,
   }
 }

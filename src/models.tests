@@ -36,11 +36,15 @@ pub fn model_bands_in(text: Str, border: (Size, Size)?) -> List<(Int, Int, Int)>
   }
 
   var waiting = model_runs_in(pinned), won = Set<Int>(), chosen = List<(Int, Int, Int)>()
-  while waiting.find_where(run => not waiting.any(other => beats(other, run))) is some(winner) {
-    (run_start, run_end, period) = waiting.remove(winner)
-    left = List
-      .filled_by(size, at => Int(at))
-      .filter(at => run_start <= at < run_end and not won.has(at))
+  loop {
+    rivals = waiting.map(((start, end, period)) => {
+      left = List.filled_by(size, at => Int(at)).filter(at => start <= at < end and not won.has(at))
+      Rival { left, period, start }
+    })
+
+    winner = rivals.find_where(rival => not rivals.any(other => beats(other, rival))) else break
+    _ = waiting.remove(winner)
+    (left, period) = (rivals[winner].left, rivals[winner].period)
     copies = left.size / period
     if copies < 2 { continue }
 
@@ -56,11 +60,13 @@ pub fn model_bands_in(text: Str, border: (Size, Size)?) -> List<(Int, Int, Int)>
   chosen.sorted()
 }
 
-fn beats(run: (Int, Int, Int), other: (Int, Int, Int)) -> Bool {
-  (start, end, period) = run
-  (other_start, other_end, other_period) = other
-  (saved, other_saved) = (end - start - period, other_end - other_start - other_period)
+// A run that began at `start`, with the lines that no winner has taken from it.
+data Rival { left: List<Int>, period: Int, start: Int }
+
+fn beats(run: Rival, other: Rival) -> Bool {
+  saved = (run.left.size / run.period - 1) * run.period
+  other_saved = (other.left.size / other.period - 1) * other.period
   if saved != other_saved { return saved > other_saved }
-  if period != other_period { return period < other_period }
-  start < other_start
+  if run.period != other.period { return run.period < other.period }
+  run.start < other.start
 }

@@ -7,6 +7,9 @@ pub data Run { start: Size, end: Size, period: Size }
 
 pub fn Run.length(self) -> Size { @end - @start }
 
+// Leaves out any part of a motif at the run's end.
+pub fn Run.whole_length(self) -> Size { @length() - @length() % @period }
+
 // The run really does repeat in `lines`, and none of its lines is pinned.
 pub spec fn is_run_of<T: Exact + Equal>(run: Run, lines: [T], pinned: [Bool]) -> Bool {
   run.end <= lines.size
