@@ -16,14 +16,15 @@ None.
 10. The panel format and the old module's drawing never change, since my customers have them.
 11. On an axis where I give ranges, nothing outside them ever grows or shrinks.
 12. A panel's bytes stay the same from one version to the next, unless I've asked for a change to its bands.
+13. Of overlapping runs that may become bands, the one that saves the most wins.
 
 ## Other rules
 - Pixels are identical only if all four channels are, so transparent pixels with different hidden colors differ.
 - A button's states share one set of bands. Two lines are identical only if they are in every state, and then the rules below choose the bands. A lone state with no range gives the same bytes as `pack`.
 - Each `stretch` range is one stretched band, and the rest of its axis is fixed. The next four rules are only for an axis that has no range.
 - A band needs at least two identical lines, or two whole copies of a motif. A part of a motif that's left over is fixed.
-- Where runs overlap, the one that saves the most lines wins, then the shorter motif, then the earlier run. The other keeps what's left of it.
-- A band is left fixed if it's less than half as long as the axis's best band.
+- A run saves the lines of its whole copies, less one copy. A tie goes to the shorter motif, then to the earlier run. A winner takes its leftover part too, and a run that has lost lines competes with what it has left.
+- A band is left fixed if it's less than half as long as the axis's best band, which is the first winner's.
 - With no border, a run is left fixed if all that it has left lies in the outer quarter at either end of its axis, counting any leftover part of its motif. Any border, even 0, turns that guess off on both axes.
 - A file that begins with `PANL` is read as a panel, whatever its name, and means its drawing at its original size. Its own bands are ignored.
 - A malformed PNG is refused if that leaves any pixel's color or transparency in doubt, even if a viewer shows it.

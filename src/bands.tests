@@ -45,6 +45,11 @@ test "of two runs that overlap, the one that saves more wins, and the other keep
   expect divided("bcabcaaaaa", 0) == "bcabc<aaaaa>"
 }
 
+test "a motif that really saves more is tiled, unless it's marked as ornament" {
+  expect divided("#aaaaaaaaxxxxaaaaaaxxxxaaaaaaaa#") == "#aa(aaaaaaxxxxaaaaaaxxxx)aaaaaaaa#"
+  expect divided("#aaaaaaaaXXXXAAAAAAXXXXaaaaaaaa#") == "#<aaaaaaaa>XXXXAAAAAAXXXX<aaaaaaaa>#"
+}
+
 test "a tie goes to the shorter motif, and then to the earlier run" {
   expect divided("babaaa", 0) == "bab<aaa>"
   expect divided("aaabab", 0) == "<aaa>bab"

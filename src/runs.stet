@@ -10,6 +10,14 @@ pub fn Run.length(self) -> Size { @end - @start }
 // Leaves out any part of a motif at the run's end.
 pub fn Run.whole_length(self) -> Size { @length() - @length() % @period }
 
+// A band stores just one of the run's whole copies.
+pub fn Run.lines_saved(self) -> Size { @whole_length() - @period }
+
+// The part in start..end, if that still holds the motif twice.
+pub fn Run.between(self, start: Size, end: Size) -> Run? {
+  if start + 2 * @period <= end { Run { start, end, period: @period } } else { none }
+}
+
 // The run really does repeat in `lines`, and none of its lines is pinned.
 pub spec fn is_run_of<T: Exact + Equal>(run: Run, lines: [T], pinned: [Bool]) -> Bool {
   run.end <= lines.size
