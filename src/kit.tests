@@ -340,6 +340,13 @@ test "two runs of one kit can share a folder" with scenarios {
   with_list(ok_list, () => check_concurrent("kit kit.txt -o out", "kit kit.txt -o out"))
 }
 
+test "two kits with different borders leave one kit's states, and not a mix" with scenarios {
+  with_list(ok_list, () => {
+    write_file("wide.txt", "{ok_list}border 3\n")
+    check_concurrent("kit kit.txt -o out", "kit wide.txt -o out")
+  })
+}
+
 // A gem sits on the top edge, and the hovered state has a glint below it, to the left.
 const top_edge = ".oooooooggooooooo."
 const bottom_edge = ".oooooooooooooooo."
