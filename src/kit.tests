@@ -1,4 +1,5 @@
 // These tests run the real main, with the real C code, on a simulated machine.
+import file_details
 import server/scenarios {
   CommandResult, check_all_or_nothing, check_concurrent, main_host, read_file, read_file_bytes,
   run_command, write_file,
@@ -344,6 +345,46 @@ test "two kits with different borders leave one kit's states, and not a mix" wit
   with_list(ok_list, () => {
     write_file("wide.txt", "{ok_list}border 3\n")
     check_concurrent("kit kit.txt -o out", "kit wide.txt -o out")
+  })
+}
+
+test "kits take turns by any name for their folder, whether or not it's there yet" with scenarios {
+  (name, is_there) = each(("link", true), ("/here/out/../out/", true), ("./out/.", false))
+  with_list(ok_list, () => {
+    write_file("wide.txt", "{ok_list}border 3\n")
+    if is_there { write_file("out/notes", "mine") }
+    main_host().run_function(() => file_details.make_symlink("out", "link"))
+    check_concurrent("kit kit.txt -o out", "kit wide.txt -o {name}")
+  })
+}
+
+test "a kit that reads from its own folder sees all of another's saves, or none" with scenarios {
+  (list, name) = each(
+    ("button again\nstate a out/ok.normal.panel\nstate b out/ok.hover.panel", "out"),
+    ("button again\nstate a tick.old\nornament link/ok.hover.panel", "out"),
+    ("button ok\nstate normal out/ok.hover.panel\nstate hover hover.old", "link"),
+  )
+
+  commands = ["kit kit.txt -o out", "kit again.txt -o {name}"]
+  first = each(0, 1)
+  with_list(ok_list, () => {
+    write_file("again.txt", list)
+    for state in ["normal", "hover"] { write_file("out/ok.{state}.panel", old_panel("aa bb")) }
+    main_host().run_function(() => file_details.make_symlink("out", "link"))
+    check_concurrent(commands[first], commands[1 - first])
+  })
+}
+
+test "however a kit ends, the next one saves its files, and no others are left" with scenarios {
+  with_list(ok_list, () => {
+    write_file("wide.txt", "{ok_list}border 3\n")
+    expect run_command("kit wide.txt -o right").exit_code == 0
+    _ = simulate(() => run_command("kit kit.txt -o out"))
+    expect run_command("kit wide.txt -o out").exit_code == 0
+
+    names = main_host().run_function(() => io.list_names("out"))
+    expect names == ["ok.hover.panel", "ok.normal.panel", "sizes.csv"]
+    for name in names { expect saved("out/{name}") == saved("right/{name}") }
   })
 }
 
