@@ -17,6 +17,7 @@ None.
 11. On an axis where I give ranges, nothing outside them ever grows or shrinks.
 12. A panel's bytes stay the same from one version to the next, unless I've asked for a change to its bands.
 13. Of overlapping runs that may become bands, the one that saves the most wins.
+14. Kits that are saved at once leave the folder as if they had run one after another.
 
 ## Other rules
 - Pixels are identical only if all four channels are, so transparent pixels with different hidden colors differ.
@@ -37,4 +38,6 @@ None.
 - A range's numbers are digits alone, with no sign, and no blank beside the `-`.
 - Of a button's wrong ranges, a refusal names the first that's malformed, or else the first that runs past the artwork, reaches into the border or overlaps an earlier one, or else the first whose lines differ or hold ornament.
 - If an output's name in a kit's folder is a symbolic link, its save fails. The folder itself may be a link.
-- A kit's report is printed only after every file has been saved.
+- A kit's report is printed only after every file has been saved, and the next kit doesn't wait for it.
+- A kit waits for its turn with no time limit, and waiting kits go in no set order. Its turn begins before it reads its pictures if any is in or below its folder, and otherwise once they're packed.
+- A kit has to be allowed to read its folder, to lock it. `pack` and `draw` each save one whole file, and don't wait.

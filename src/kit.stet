@@ -74,21 +74,24 @@ pub fn pack(list: cli.File, folder: Path) {
   }
 
   // What's saved is just what was packed from each of them.
-  claim before save(saved_buttons, results, saved_folder) {
+  claim before save(saved_buttons, results, saved_folder, _) {
     any kit_list.parse(_) returned listed { listed == saved_buttons }
       and saved_folder == folder
       and results.size == saved_buttons.size
       and every at, button in saved_buttons { came_from(list, button, results[at]) }
   }
 
+  // Nothing is saved before this kit's turn has come.
+  claim before io.save(_, _, _) { io.Folder.lock returned _ }
+
   // A refused kit changes nothing, and prints nothing.
-  claim never uses files except [files.read, save]
+  claim never uses files except [files.read, io.Folder.open_to_edit, io.Folder.lock, save]
   claim if fails { save never called or save failed _ }
   claim before Console.print(_) { save returned _ }
 
   // Otherwise it's saved, and each button's report is printed.
   claim if succeeds {
-    any save(_, results, _) returned _ {
+    any save(_, results, _, _) returned _ {
       every done in results { Console.print(done.summary) called }
     }
   }
@@ -99,6 +102,7 @@ pub fn pack(list: cli.File, folder: Path) {
 
   buttons = kit_list.parse(io.read(list.path()))
   if buttons.is_empty() { fail Refusal.no_button }
+  early_turn = turn_to_read(list, buttons, folder)
   outputs = overwrite.identities(output_paths(buttons, folder))
   if overwrite.is_among(list.path(), outputs) { fail Refusal.overwrites_list }
   var packed = List<Packed>()
@@ -110,7 +114,7 @@ pub fn pack(list: cli.File, folder: Path) {
     packed.push(pack_button(list, button, outputs))
   }
 
-  save(buttons, packed, folder)
+  save(buttons, packed, folder, early_turn)
   for index, button in buttons {
     invariant every done in packed[..index] { Console.print(done.summary) called }
 
@@ -119,9 +123,36 @@ pub fn pack(list: cli.File, folder: Path) {
   }
 }
 
-fn save(buttons: [Button], packed: [Packed], folder: Path) {
+// Keeps other kits out of the folder until the result is dropped, or this run ends. The lock is on
+// the folder itself, so no file is made, and any name for the folder meets it.
+fn wait_for_turn(folder: Path) -> io.Lock { io.Folder.open_to_edit(folder).lock() }
+
+// Another kit could replace a picture that's in the folder, so then the turn begins before reading.
+// Otherwise, kits can pack side by side.
+fn turn_to_read(list: cli.File, buttons: [Button], folder: Path) -> io.Lock? {
+  sources = buttons.flat_map(button => button.states.map(state => state.source) + button.layers)
+
+  // A path that can't be followed, or a folder that's a file, is refused when it's used.
+  inside = try sources.first_where(source => {
+    io.is_within(picture_path(list, source), folder) catch _ { false }
+  })
+
+  wait_for_turn(folder) catch e {
+    if e.reason is :not_folder { return none }
+    if e.reason is not :missing { fail e }
+
+    // The picture is missing too, even if another kit is about to save it.
+    fail inside.fault("{io.error(picture_path(list, inside), :missing)}")
+  }
+}
+
+fn save(buttons: [Button], packed: [Packed], folder: Path, take early_turn: io.Lock?) {
   // It fails only if the disk does.
-  claim fails == (io.make_folders failed _ or io.save failed _)
+  claim fails
+    == (io.make_folders failed _
+      or io.Folder.open_to_edit failed _
+      or io.Folder.lock failed _
+      or io.save failed _)
 
   // It saves only sizes.csv, and each state's file under that state's name.
   claim before io.save(path, bytes, _) {
@@ -137,6 +168,7 @@ fn save(buttons: [Button], packed: [Packed], folder: Path) {
   }
 
   io.make_folders(folder)
+  _turn = early_turn else wait_for_turn(folder)
   for index, button in buttons {
     for at, state in button.states {
       io.save(output_path(folder, panel_name(button.name, state.name)), packed[index].files[at])

@@ -355,10 +355,12 @@ test "kits take turns by any name for their folder, whether or not it's there ye
     if is_there { write_file("out/notes", "mine") }
     main_host().run_function(() => file_details.make_symlink("out", "link"))
     check_concurrent("kit kit.txt -o out", "kit wide.txt -o {name}")
+    expect run_command("kit wide.txt -o {name}").exit_code == 0
   })
 }
 
 test "a kit that reads from its own folder sees all of another's saves, or none" with scenarios {
+  set_time_limit(120s)
   (list, name) = each(
     ("button again\nstate a out/ok.normal.panel\nstate b out/ok.hover.panel", "out"),
     ("button again\nstate a tick.old\nornament link/ok.hover.panel", "out"),
@@ -372,6 +374,17 @@ test "a kit that reads from its own folder sees all of another's saves, or none"
     for state in ["normal", "hover"] { write_file("out/ok.{state}.panel", old_panel("aa bb")) }
     main_host().run_function(() => file_details.make_symlink("out", "link"))
     check_concurrent(commands[first], commands[1 - first])
+  })
+}
+
+test "a kit never overwrites its input, though another makes the folder meanwhile" with scenarios {
+  with_list(ok_list, () => {
+    write_file("again.txt", "button ok\nstate hover out/ok.hover.panel\nborder 3")
+    expect_refusal(
+      "line 2: \"./out/ok.hover.panel\": no such file or folder",
+      "kit again.txt -o out",
+    )
+    check_concurrent("kit again.txt -o out", "kit kit.txt -o out")
   })
 }
 

@@ -60,9 +60,20 @@ const standard_output: Path = "/dev/stdout"
 type Failure { message: LogLine }
 
 // Files are read and written in no other way, so the claims on these calls cover them all.
-claim never uses files except [io.read, io.is_same_file, io.stat, io.make_folders, io.save]
+claim never uses files except [
+  io.read,
+  io.is_same_file,
+  io.is_within,
+  io.stat,
+  io.make_folders,
+  io.Folder.open_to_edit,
+  io.Folder.lock,
+  io.save,
+]
+
 claim never uses io.save except [pack, kit.pack, draw]
 claim never uses io.make_folders except [kit.pack]
+claim never uses io.Folder.lock except [kit.pack]
 
 // A durable save replaces a file whole, even if the power fails.
 claim before io.save(_, _, durable) { durable }

@@ -80,6 +80,10 @@ for link in 'ln' 'ln -s'; do
   done
 done
 
+# A picture may come through a pipe.
+printf 'button ok\nstate normal /dev/stdin\n' > piped.txt
+cat button.png | expect_exit 0 "$PROGRAM" kit piped.txt -o piped
+
 # No other file is changed through a link.
 echo mine > ship/v1/notes
 ln -sf notes ship/v1/sizes.csv
