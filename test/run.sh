@@ -80,6 +80,13 @@ for link in 'ln' 'ln -s'; do
   done
 done
 
+# A report that can't be printed has its own exit code, which a crash doesn't share.
+to_full() { "$@" > /dev/full; }
+expect_exit 3 to_full "$PROGRAM" pack button.png --ornament button-ornament.png -o unreported.panel
+cmp unreported.panel button.panel
+expect_exit 3 to_full "$PROGRAM" kit lists/kit.txt -o unreported
+diff -r unreported ship/v1
+
 # A picture may come through a pipe.
 printf 'button ok\nstate normal /dev/stdin\n' > piped.txt
 cat button.png | expect_exit 0 "$PROGRAM" kit piped.txt -o piped
