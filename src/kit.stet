@@ -167,6 +167,15 @@ fn save(buttons: [Button], packed: [Packed], folder: Path, take early_turn: io.L
       }
   }
 
+  // If it succeeds, it has saved them all.
+  claim if succeeds {
+    io.save(output_path(folder, sizes_name)) returned _ and every button in buttons {
+      every state in button.states {
+        io.save(output_path(folder, panel_name(button.name, state.name))) returned _
+      }
+    }
+  }
+
   io.make_folders(folder)
   _turn = early_turn else wait_for_turn(folder)
   for index, button in buttons {

@@ -165,6 +165,8 @@ fn pack(artwork: cli.File, options: Pack) {
 }
 
 fn draw(source: cli.File, options: Draw) {
+  claim if succeeds { io.save(options.out.path()) returned _ }
+
   refuse_to_overwrite(source, options.out)
   file = io.read(source.path())
   sizes = OldModule.measure(file) catch e { fail library_failure("{source}", e) }
@@ -204,6 +206,9 @@ fn run(command: Command) {
   }
 }
 
+// Standard output is buffered, so only a flush shows that the report got out.
+spec fn was_report_printed() -> Bool { Stdout.flush returned :done or Stderr.write returned :done }
+
 fn main() -> u8 {
   // `pack` gets the command line as it was read.
   claim before pack(artwork, pack_options) {
@@ -221,9 +226,13 @@ fn main() -> u8 {
     }
   }
 
-  claim if result == 0 {
+  // Each command succeeds only if it has saved all of its files.
+  claim if result == 0 or result == 3 {
     pack never failed and kit.pack never failed and draw never failed
   }
+
+  // 3 is just for a report that was lost after that.
+  claim (result == 3) == ((pack returned _ or kit.pack returned _) and not was_report_printed())
 
   options = cli.read<Options>("panels", reject_repeats: true) catch e { return cli.report(e) }
   run(options.command) catch e {
