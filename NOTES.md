@@ -18,6 +18,7 @@ None.
 12. A panel's bytes stay the same from one version to the next, unless I've asked for a change to its bands.
 13. Of overlapping runs that may become bands, the one that saves the most wins.
 14. Kits that are saved at once leave the folder as if they had run one after another.
+15. Exit code 0 or 3 means that every file was saved.
 
 ## Other rules
 - Pixels are identical only if all four channels are, so transparent pixels with different hidden colors differ.
@@ -32,7 +33,7 @@ None.
 - A PNG's gamma and color profile are neither applied nor kept, and an animated one gives only its still picture.
 - `--out` replaces an existing file without asking, unless that file is an input.
 - An option that's given twice is refused.
-- If `pack`'s `--out` is the same file as standard output, the report goes to standard error.
+- If `pack`'s `--out` is the same file as standard output, the report goes to standard error, and the exit code is 3 if it can't be printed there.
 - A kit's list is UTF-8, apart from its comments, and may begin with a byte-order mark. `#` begins a comment only at the start of a line.
 - A kit's refusal names the button's line if it has no state, a picture's line if that's unreadable, has the wrong size or would be overwritten, and a state's line if its check fails.
 - A range's numbers are digits alone, with no sign, and no blank beside the `-`.

@@ -59,6 +59,9 @@ const standard_output: Path = "/dev/stdout"
 
 type Failure { message: LogLine }
 
+// How a command ends once it has saved all of its files.
+type Outcome = done | report_lost
+
 // Files are read and written in no other way, so the claims on these calls cover them all.
 claim never uses files except [
   io.read,
@@ -86,7 +89,7 @@ claim before io.save(out, _, _) {
 }
 
 // Only reports are printed beside a saved file, so the claims on them cover all printing.
-claim never uses Stdout except [pack, kit.pack, cli.read, cli.report]
+claim never uses Stdout except [pack, kit.pack, cli.read, cli.report, Stdout.flush]
 
 // `image` has the pixels that were found in the bytes that were read from `file`.
 spec fn was_read_from(file: cli.File, image: Picture) -> Bool {
@@ -116,7 +119,7 @@ spec fn tells_saved_sizes(text: [u8]) -> Bool {
   }
 }
 
-fn pack(artwork: cli.File, options: Pack) {
+fn pack(artwork: cli.File, options: Pack) -> Outcome {
   // The bytes that are saved are those that passed the old module's check.
   claim before io.save(_, saved, _) { trial.verify(file: saved) returned _ }
 
@@ -133,13 +136,13 @@ fn pack(artwork: cli.File, options: Pack) {
   claim io.save.calls.size <= 1
 
   claim before Console.print(text) { tells_saved_sizes(text) }
-  claim before io.print_error(text) { tells_saved_sizes(text) }
+  claim before Stderr.write(text) { tells_saved_sizes(text) }
   claim if succeeds {
-    io.save returned _ and (Console.print called or io.print_error called)
+    io.save returned _ and (Console.print called or Stderr.write called)
   }
 
   // Nothing is printed onto the end of the panel.
-  claim never uses Stdout except [Console.print]
+  claim never uses Stdout except [Console.print, Stdout.flush]
   claim before Console.print(_) {
     io.is_same_file(options.out.path(), standard_output) returned false
   }
@@ -161,7 +164,16 @@ fn pack(artwork: cli.File, options: Pack) {
   is_output_taken = io.is_same_file(options.out.path(), standard_output)
   io.save(options.out.path(), file)
   summary = report.describe(planned, art.size(), file.size)
-  if is_output_taken { io.print_error(summary) } else { Console.print(summary) }
+  if is_output_taken {
+    return if Stderr.write("{summary}\n") is :done { :done } else { :report_lost }
+  }
+
+  Console.print(summary)
+  flush_report()
+}
+
+fn flush_report() -> Outcome {
+  if Stdout.flush() is :done { :done } else { :report_lost }
 }
 
 fn draw(source: cli.File, options: Draw) {
@@ -198,11 +210,17 @@ fn refuse_to_overwrite(input: cli.File, out: cli.File) {
   }
 }
 
-fn run(command: Command) {
+fn run(command: Command) -> Outcome {
   match command {
     :pack(artwork, options) => pack(artwork, options)
-    :kit(list, options) => kit.pack(list, options.out.path())
-    :draw(source, options) => draw(source, options)
+    :kit(list, options) => {
+      kit.pack(list, options.out.path())
+      flush_report()
+    }
+    :draw(source, options) => {
+      draw(source, options)
+      :done
+    }
   }
 }
 
@@ -235,7 +253,7 @@ fn main() -> u8 {
   claim (result == 3) == ((pack returned _ or kit.pack returned _) and not was_report_printed())
 
   options = cli.read<Options>("panels", reject_repeats: true) catch e { return cli.report(e) }
-  run(options.command) catch e {
+  outcome = run(options.command) catch e {
     return match e {
       Failure(failure) => io.report(1, "panels: {failure.message}")
       kit.Refusal(refusal) => io.report(1, "panels: {refusal.message}")
@@ -244,5 +262,8 @@ fn main() -> u8 {
     }
   }
 
-  0
+  match outcome {
+    :done => 0
+    :report_lost => io.report(3, "panels: everything was saved, but the report couldn't be printed")
+  }
 }
