@@ -6,6 +6,7 @@ import server/scenarios {
 }
 import ./main
 import ./old_module { OldModule }
+import ./png_chunks { Chunk, chunk, png_of, row_stream }
 import ./png_file
 import ./sketches { sketch }
 
@@ -239,6 +240,29 @@ test "however late its fault, a refused kit prints nothing and changes nothing" 
       "\"out/ok.normal.panel\": no such file or folder",
       "draw out/ok.normal.panel -o ok.png",
     )
+  })
+}
+
+test "a PNG whose checksum is wrong or cut short is refused, in any later chunks" with scenarios {
+  var damaged = row_stream([0xff, 0, 0])
+  end = damaged.size - 4
+  damaged.swap(end - 3, end - 1)  // The red pixel turns blue.
+  (pixel, half) = (chunk("IDAT", damaged[..end]), chunk("IDAT", damaged[end..end + 2]))
+  (chunks, reason): (List<Chunk>, Text) = each(
+    ([chunk("IDAT", damaged)], "IDAT: incorrect data check"),
+    ([pixel, half, chunk("IDAT", damaged[end + 2..])], "IDAT: incorrect data check"),
+    ([pixel, half], "Not enough image data"),
+    (damaged.map(byte => chunk("IDAT", [byte])), "IDAT: incorrect data check"),
+  )
+
+  with_list("button a\nstate on bad.png", () => {
+    write_file("bad.png", png_of(:rgb, 1, chunks))
+    write_file("dot.old", old_panel("a"))
+    expect_refusal("bad.png: {reason}", "pack bad.png -o out")
+    expect_refusal("bad.png: {reason}", "pack dot.old --ornament bad.png -o out")
+    expect_refusal("line 2: can't read bad.png: {reason}")
+    write_file("kit.txt", "button a\nstate on dot.old\nornament bad.png")
+    expect_refusal("line 3: can't read bad.png: {reason}")
   })
 }
 
