@@ -31,11 +31,18 @@ fn put_chunk(edit file: List<u8>, part: Chunk) {
 }
 
 // What IDAT chunks hold for one unfiltered row: a zlib stream, with one block that isn't
-// compressed.
-pub fn row_stream(samples: [u8]) -> List<u8> {
+// compressed. Any empty blocks come between that and the checksum.
+pub fn row_stream(samples: [u8], empty_blocks: Size = 0) -> List<u8> {
   row = concat([[0], samples])
-  size = u16(row.size)
-  concat([[0x78, 0x01, 0x01], size.le_bytes(), (~size).le_bytes(), row, adler32(row).be_bytes()])
+  var stream = concat([[0x78, 0x01], block(row, empty_blocks == 0)])
+  for left in reverse 0..empty_blocks { stream.extend(block([], left == 0)) }
+  stream.put_be32(adler32(row))
+  stream
+}
+
+fn block(bytes: [u8], is_last: Bool) -> List<u8> {
+  size = u16(bytes.size)
+  concat([[if is_last { 1 } else { 0 }], size.le_bytes(), (~size).le_bytes(), bytes])
 }
 
 fn adler32(bytes: [u8]) -> u32 {

@@ -121,6 +121,44 @@ test "damage under a right CRC is refused, wherever the data is split in two" {
   expect decode(png_of(:rgba, 2, halves)) fails glue.LibraryError { .. }
 }
 
+// Puts the stream in IDAT chunks, with a new one at each of `cuts`, counted from its end.
+fn gray_png(width: Size, stream: [u8], cuts: [Int]) -> List<u8> {
+  edges = ([0, stream.size] + cuts.map(cut => max(stream.size - cut, 0))).sorted()
+  chunks = List.filled_by(edges.size - 1, at => chunk("IDAT", stream[edges[at]..edges[at + 1]]))
+  png_of(:gray, width, chunks)
+}
+
+fn expect_only_sound_data_is_read(width: Size, empty_blocks: Size, cuts: [Int]) {
+  stream = row_stream(List.filled(width, u8(0x11)), empty_blocks)
+  expect decode(gray_png(width, stream, cuts)).flat() == List.filled(width, u32(0x111111ff))
+
+  // The first pixel, or a byte of the checksum, is changed.
+  for at in [8, stream.size - 4, stream.size - 1] {
+    var damaged = copy stream
+    damaged[at] ^= 1
+    expect decode(gray_png(width, damaged, cuts)) fails glue.LibraryError { .. }
+  }
+
+  for lost in 1..=5 {
+    expect decode(gray_png(width, stream[..stream.size - lost], cuts)) fails glue.LibraryError {
+      ..,
+    }
+  }
+}
+
+type Cut = Int where 0 <= it <= 20
+
+test "however its data is split, a PNG is read just if that's whole and sound" (cuts: List<Cut>) {
+  for empty_blocks in 0..3 {
+    expect_only_sound_data_is_read(2, empty_blocks, cuts.map(cut => Int(cut)))
+  }
+}
+
+// libpng reads a long chunk in pieces of 8,192 bytes.
+test "the same goes for one long chunk, wherever its checksum falls" {
+  expect_only_sound_data_is_read(each(8175..8190), each(0, 1, 4000), [])
+}
+
 test "a pixel is read only if its palette has it" {
   (entries, index) = (each(1, 2, 255, 256), each(0, 1, 2, 254, 255))
   colors = List.filled_by(3 * entries, at => u8(at / 3))
