@@ -29,7 +29,7 @@ None.
 - A band is left fixed if it's less than half as long as the axis's best band, which is the first winner's.
 - With no border, a run is left fixed if all that it has left lies in the outer quarter at either end of its axis, counting any leftover part of its motif. Any border, even 0, turns that guess off on both axes.
 - A file that begins with `PANL` is read as a panel, whatever its name, and means its drawing at its original size. Its own bands are ignored.
-- A malformed PNG is refused if that leaves any pixel's color or transparency in doubt, even if a viewer shows it.
+- A malformed PNG is refused if that leaves any pixel's color or transparency in doubt, even if a viewer shows it. That includes compressed data that's cut short or fails its checksum, however it's split into chunks.
 - A PNG's gamma and color profile are neither applied nor kept, and an animated one gives only its still picture.
 - `--out` replaces an existing file without asking, unless that file is an input.
 - An option that's given twice is refused.

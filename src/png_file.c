@@ -1,18 +1,23 @@
 // The C side of png_file.stet. This avoids libpng's simplified API, which corrects gamma and so
 // would change the artwork's pixels.
-// cc: -lpng
+// cc: -lpng -lz
 #include <arpa/inet.h>
 #include <png.h>
 #include <stdio.h>
 #include <stdlib.h>
 #include <string.h>
+#include <zlib.h>
 #include "stet.h"
+
+static const png_uint_32 idat_chunk = 0x49444154;  // "IDAT"
 
 // libpng reports an error by a longjmp, so whatever has to outlast one is kept here, outside the
 // function that calls setjmp.
 typedef struct {
   Bytes file;  // What's left to read, or what has been written.
   uint32_t *pixels, width, height;
+  z_stream check;  // The compressed data that has been read so far.
+  int check_status;
   char error[200];
 } Job;
 
@@ -39,12 +44,38 @@ static void on_warning(png_structp png, const char *message) {
   on_error(png, message);
 }
 
+// Once libpng has the last row, it may skip the rest of the compressed data, checksum and all. So
+// zlib gets that data too, and follows it to its end.
+static void check_data(Job *job, png_bytep data, size_t size) {
+  job->check.next_in = data;
+  job->check.avail_in = size;
+  while (job->check_status == Z_OK && job->check.avail_in > 0) {
+    Bytef unused[1 << 16];
+    job->check.next_out = unused;
+    job->check.avail_out = sizeof unused;
+    job->check_status = inflate(&job->check, Z_NO_FLUSH);
+  }
+}
+
+// The messages are those that libpng gives when it does notice.
+static void finish_check(png_structp png, Job *job) {
+  if (job->check_status == Z_STREAM_END) return;
+  if (job->check_status == Z_OK) png_error(png, "Not enough image data");
+  const char *reason = job->check.msg ? job->check.msg : zError(job->check_status);
+  char message[100];
+  snprintf(message, sizeof message, "IDAT: %s", reason);
+  png_error(png, message);
+}
+
 static void on_read(png_structp png, png_bytep data, size_t size) {
   Job *job = png_get_io_ptr(png);
   if (size > job->file.size) png_error(png, "the file is cut short");
   memcpy(data, job->file.data, size);
   job->file.data += size;
   job->file.size -= size;
+
+  bool is_in_body = png_get_io_state(png) & PNG_IO_CHUNK_DATA;
+  if (is_in_body && png_get_io_chunk_type(png) == idat_chunk) check_data(job, data, size);
 }
 
 static void on_write(png_structp png, png_bytep data, size_t size) {
@@ -112,6 +143,7 @@ static bool read_png(png_structp png, png_infop info, Job *job) {
   }
   // Without `info`, libpng wouldn't notice a transparency chunk that comes too late.
   png_read_end(png, info);
+  finish_check(png, job);
   if (has_palette) apply_palette(png, info, job);
   return true;
 }
@@ -122,8 +154,9 @@ static StetOutcome png_file_read_pixels(Bytes file, StetOutcome ok(Decoded resul
   Job job = {.file = file};
   png_structp png = png_create_read_struct(PNG_LIBPNG_VER_STRING, &job, on_error, on_warning);
   png_infop info = png_create_info_struct(png);
-  if (!info) abort();
+  if (!info || inflateInit(&job.check) != Z_OK) abort();
   bool is_read = read_png(png, info, &job);
+  inflateEnd(&job.check);
   png_destroy_read_struct(&png, &info, NULL);
 
   U32List pixels = {0};
