@@ -152,6 +152,7 @@ fn choose_winners(candidates: [Run], size: Size, rim: Size) -> List<Run> {
     // Beside a long run, a short one is likely to be part of a drawing, such as a gem's flat top.
     if winners.first() is some(best) and 2 * run.whole_length() < best.whole_length() { continue }
 
+    // The first line that it shared with a winner would be taken.
     prove every winner in winners { not overlap(winner, run) } by {
       prove taken[max(winner.start, run.start)] or not overlap(winner, run)
     }
@@ -175,6 +176,7 @@ spec fn is_free(run: Run, taken: [Bool]) -> Bool {
 
 spec fn total_length(among: [Run]) -> Int { among.sum(run => run.end - run.start) }
 
+// Losing lines never helps a run, so one can wait in the heap by the rank that it had before.
 proof fn parts_rank_no_higher() {
   claim every part: Run {
     every run: Run {
@@ -216,14 +218,14 @@ fn pop_free(edit waiting: Heap<Run>, taken: [Bool]) -> Run? {
     }
 
     if not taken[run.start..run.end].has(true) { return run }
-    push_free_parts(edit waiting, run, taken)
+    push_remains(edit waiting, run, taken)
   }
 
   none
 }
 
-// Adds each part of the run that isn't taken, if it still holds its motif twice.
-fn push_free_parts(edit waiting: Heap<Run>, run: Run, taken: [Bool]) {
+// Adds the part on each side of the first lines that the run has lost, if it holds the motif twice.
+fn push_remains(edit waiting: Heap<Run>, run: Run, taken: [Bool]) {
   proved require is_heap(waiting.items(), goes_first)
   proved require run.end <= taken.size and not is_free(run, taken)
   claim is_heap(waiting.items(), goes_first)

@@ -249,7 +249,12 @@ fn main() -> u8 {
     pack never failed and kit.pack never failed and draw never failed
   }
 
-  // 3 is just for a report that was lost after that.
+  // Apart from --help, success is never reported unless a command ran.
+  claim if result == 0 {
+    cli.read<Options> failed _ or pack returned _ or kit.pack returned _ or draw returned _
+  }
+
+  // 3 is just for a report that was lost after the saves.
   claim (result == 3) == ((pack returned _ or kit.pack returned _) and not was_report_printed())
 
   options = cli.read<Options>("panels", reject_repeats: true) catch e { return cli.report(e) }
