@@ -208,6 +208,29 @@ test "a kit replaces files of its own names, and leaves others alone" with scena
   })
 }
 
+test "a kit may read a picture from its own folder" with scenarios {
+  expected = """
+    bar: on
+    original size 8x2, minimum size 3x2, 52 bytes
+    columns
+      0           fixed
+      1-6         stretched
+      7           fixed
+    rows (nothing stretches or repeats, so the height can't change)
+      0-1         fixed
+
+    """
+  rigid = "the panel has no band that can grow in that direction"
+  with_list("button bar\nstate on ship/old.panel\n", () => {
+    write_file("ship/old.panel", old_panel("<aaaaaa> (bbbbbb)"))
+    expect run_command("kit kit.txt -o ship") == CommandResult { stdout: expected }
+    expect_refusal(
+      "can't draw ship/bar.on.panel (minimum 3x2) at 8x3: {rigid}",
+      "draw ship/bar.on.panel --height 3 -o tall.png",
+    )
+  })
+}
+
 test "however late its fault, a refused kit prints nothing and changes nothing" with scenarios {
   (lines, message) = each(
     (
@@ -573,4 +596,23 @@ test "a wrong range refuses the kit, by its line" with scenarios {
   )
 
   with_ranges(list, () => expect_refusal(message))
+}
+
+test "of the ranges that hold ornament or detail, the first in the list is named" with scenarios {
+  (first, message) = each(
+    ("11-12", "line 6: the range holds ornament, which has to stay fixed"),
+    (
+      "9-11",
+      "line 5: the range's columns or rows aren't identical in every state, so it can't stretch",
+    ),
+  )
+
+  (top, bottom) = (".oooooggooooo.", ".oooooooooooo.")
+  (plain, clear) = ("obbbbbbbbbbbbo ", ".............. ")
+  with_list("{ok_list}stretch columns {first}\nstretch columns 2-4\n", () => {
+    write_file("normal.old", old_panel("{top} {"oaaaaaaaaaaaao ".repeat(4)}{bottom}", 1))
+    write_file("hover.old", old_panel("{top} {plain}obbbbbbbbb*bbo {plain.repeat(2)}{bottom}", 1))
+    write_file("gem.old", old_panel("{clear.repeat(3)}...m.......... {clear.repeat(2)}", 1))
+    expect_refusal(message)
+  })
 }

@@ -1,6 +1,8 @@
 // These tests run the real main, with the real C code, on a simulated machine.
+import file_details
 import server/scenarios {
-  CommandResult, check_all_or_nothing, check_concurrent, read_file_bytes, run_command, write_file,
+  CommandResult, check_all_or_nothing, check_concurrent, main_host, read_file_bytes, run_command,
+  write_file,
 }
 import ./old_module { OldModule }
 import ./sketches { sketch }
@@ -182,6 +184,53 @@ test "pack refuses bad input, and saves nothing" with scenarios {
       == refusal("--out would overwrite marks.png")
     expect run_command("pack art.png --border -1 -o out").exit_code == 2
     expect read_file_bytes("out") is none
+  })
+}
+
+test "a panel is packed with a layer and a border, unless the layer is at fault" with scenarios {
+  expected = """
+    original size 22x9, minimum size 9x5, 228 bytes
+    columns
+      0-1         fixed
+      2-9         repeated every 2
+      10-11       fixed
+      12-19       stretched
+      20-21       fixed
+    rows
+      0-1         fixed
+      2-6         stretched
+      7-8         fixed
+
+    """
+  art = "[[ababababGGcccccccc]] ".repeat(2)
+    + "[[xxxxxxxxxxxxxxxxxx]] ".repeat(5)
+    + "[[------------------]] ".repeat(2)
+  layer = "..........mm.......... ".repeat(2) + "...................... ".repeat(7)
+  with_tool(() => {
+    write_file("art.panel", OldModule.save(sketch(art).flat(), 22, 9, 1))
+    write_file("gem.panel", OldModule.save(sketch(layer).flat(), 22, 9, 1))
+    write_file("tick.panel", OldModule.save(sketch("ab cd").flat(), 2, 2, 0))
+    expect run_command("pack art.panel --ornament gem.panel --border 2 -o out.panel")
+      == CommandResult { stdout: expected }
+    expect run_command("pack art.panel --ornament gem.panel -o ./gem.panel")
+      == refusal("--out would overwrite gem.panel")
+    expect run_command("pack art.panel --ornament tick.panel -o out.panel")
+      == refusal("the ornament layer is 2x2, but the artwork is 22x9")
+  })
+}
+
+test "an input's path is blamed before the output's, and that before its contents" with scenarios {
+  command = each("pack", "draw")
+  invalid = "the path or the operation is invalid"
+  with_tool(() => {
+    main_host().run_function(() => {
+      file_details.make_symlink("in", "in")
+      file_details.make_symlink("out", "out")
+    })
+
+    expect run_command("{command} x -o out") == refusal("\"x\": no such file or folder")
+    expect run_command("{command} in -o out") == refusal("\"in\": {invalid}")
+    expect run_command("{command} notes -o out") == refusal("\"out\": {invalid}")
   })
 }
 
