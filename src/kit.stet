@@ -2,22 +2,18 @@
 import cli
 import io
 import system
-import ./kit_list { Button, Fault, Name, Source }
+import ./kit_list { Button, Name, Source }
 import ./overwrite { Identity }
 import ./panel { Panel }
 import ./panel_format
 import ./picture { Dimensions, Picture }
 import ./picture_file
+import ./refusal { Refusal }
 import ./report
 import ./stretch
 import ./trial
 
 const sizes_name = "sizes.csv"
-
-pub table Refusal | message: LogLine {
-  no_button       | "the list has no button"
-  overwrites_list | "--out would overwrite the list"
-}
 
 // A button that's ready to save, with a file and a line of sizes.csv for each of its states.
 data Packed { files: List<List<u8>>, sizes: List<Text>, summary: Text }
@@ -101,10 +97,13 @@ pub fn pack(list: cli.File, folder: Path) {
   }
 
   buttons = kit_list.parse(io.read(list.path()))
-  if buttons.is_empty() { fail Refusal.no_button }
+  if buttons.is_empty() { fail Refusal { reason: "the list has no button" } }
   early_turn = turn_to_read(list, buttons, folder)
   outputs = overwrite.identities(output_paths(buttons, folder))
-  if overwrite.is_among(list.path(), outputs) { fail Refusal.overwrites_list }
+  if overwrite.is_among(list.path(), outputs) {
+    fail Refusal { reason: "--out would overwrite the list" }
+  }
+
   var packed = List<Packed>()
   for index, button in buttons {
     invariant packed.size == index
@@ -142,7 +141,7 @@ fn turn_to_read(list: cli.File, buttons: [Button], folder: Path) -> io.Lock? {
     if e.reason is not :missing { fail e }
 
     // The picture is missing too, even if another kit is about to save it.
-    fail inside.fault("{io.error(picture_path(list, inside), :missing)}")
+    fail inside.refusal("{io.error(picture_path(list, inside), :missing)}")
   }
 }
 
@@ -229,7 +228,7 @@ fn pack_button(list: cli.File, button: Button, outputs: Set<Identity>) -> Packed
   var states: List<Picture> = [read_picture(list, first, outputs)]
   size = states[0].size()
   if not panel.fits_format(states[0]) {
-    fail first.fault("{panel.Problem.wrong_artwork_size(size)}")
+    fail first.refusal("{panel.Problem.wrong_artwork_size(size)}")
   }
 
   for index, state in button.states[1..] {
@@ -250,7 +249,7 @@ fn pack_button(list: cli.File, button: Button, outputs: Set<Identity>) -> Packed
   }
 
   stretch.check(button.stretches, states, layers, button.border) catch e {
-    fail Fault { line: e.line, reason: e.reason.message }
+    fail Refusal { line: e.line, reason: e.reason.message }
   }
 
   panels = panel.in_step(states, layers, button.border, button.stretches)
@@ -271,7 +270,7 @@ fn pack_button(list: cli.File, button: Button, outputs: Set<Identity>) -> Packed
     state = button.states[at]
     file = planned.encode()
     trial.verify(file, planned, states[at]) catch e {
-      fail state.source.fault("the panel failed its check, and nothing was saved: {e}")
+      fail state.source.refusal("the panel failed its check, and nothing was saved: {e}")
     }
 
     files.push(file)
@@ -290,7 +289,7 @@ fn read_matching(
 ) -> Picture {
   image = read_picture(list, source, outputs)
   if image.size() != size {
-    fail source.fault("the picture is {image.size()}, but the button's first state is {size}")
+    fail source.refusal("the picture is {image.size()}, but the button's first state is {size}")
   }
 
   image
@@ -300,11 +299,11 @@ fn read_picture(list: cli.File, source: Source, outputs: Set<Identity>) -> Pictu
   claim if succeeds { was_read_from(list, source, result) }
 
   path = picture_path(list, source)
-  is_overwritten = overwrite.is_among(path, outputs) catch e { fail source.fault("{e}") }
-  if is_overwritten { fail source.fault("--out would overwrite {source.path}") }
+  is_overwritten = overwrite.is_among(path, outputs) catch e { fail source.refusal("{e}") }
+  if is_overwritten { fail source.refusal("--out would overwrite {source.path}") }
 
-  bytes = io.read(path) catch e { fail source.fault("{e}") }
+  bytes = io.read(path) catch e { fail source.refusal("{e}") }
   picture_file.decode(bytes) catch e {
-    fail source.fault("can't read {source.path}: {system.unquoted_line(e.message)}")
+    fail source.refusal("can't read {source.path}: {system.unquoted_line(e.message)}")
   }
 }

@@ -1,5 +1,6 @@
 // Parses the list of a kit's buttons.
 import ./panel { Axis, Border, Stretch }
+import ./refusal { Refusal }
 
 const blanks = ascii_set(" \t")
 const line_padding = ascii_set(" \t\r")
@@ -23,10 +24,7 @@ pub data Button {
   stretches: List<Stretch>,
 } where states.size >= 1
 
-// Why a kit is refused, and the line that's to blame. Lines are counted from 1.
-pub data Fault { line: Size, reason: LogLine }
-
-pub fn Source.fault(self, take reason: LogLine) -> Fault { Fault { line: @line, reason } }
+pub fn Source.refusal(self, take reason: LogLine) -> Refusal { Refusal { line: @line, reason } }
 
 // A line that's neither blank nor a comment.
 data Entry { line: Size, keyword: Str, rest: Str }
@@ -40,7 +38,10 @@ pub fn parse(list: [u8]) -> List<Button> {
 
     heading = entries[start]
     button = parse_button(heading, entries[start + 1..end])
-    if names.has(button.name) { fail heading.fault("there's already a button {button.name}") }
+    if names.has(button.name) {
+      fail heading.refusal("there's already a button {button.name}")
+    }
+
     names.add(button.name)
     buttons.push(button)
     start = end
@@ -56,7 +57,7 @@ fn entries_in(list: [u8]) -> List<Entry> {
     if bytes.is_empty() or bytes.starts_with("#") { continue }
 
     line = index + 1
-    text = bytes.utf8() else fail Fault { line, reason: "it isn't UTF-8 text" }
+    text = bytes.utf8() else fail Refusal { line, reason: "it isn't UTF-8 text" }
     (keyword, rest) = cut_word(text)
     entries.push(Entry { line, keyword, rest })
   }
@@ -65,7 +66,7 @@ fn entries_in(list: [u8]) -> List<Entry> {
 }
 
 fn parse_button(heading: Entry, owned: [Entry]) -> Button {
-  if heading.keyword != "button" { fail heading.fault("expected a button first") }
+  if heading.keyword != "button" { fail heading.refusal("expected a button first") }
   name = heading.name(heading.rest)
 
   var states = List<State>(), state_names = Set<Name>(), layers = List<Source>()
@@ -75,26 +76,30 @@ fn parse_button(heading: Entry, owned: [Entry]) -> Button {
       "state" => {
         (word, path) = cut_word(entry.rest)
         state = State { name: entry.name(word), source: entry.source(path) }
-        if state_names.has(state.name) { fail entry.fault("the button already has a state {word}") }
+        if state_names.has(state.name) {
+          fail entry.refusal("the button already has a state {word}")
+        }
+
         state_names.add(state.name)
         states.push(state)
       }
       "ornament" => layers.push(entry.source(entry.rest))
       "border" => {
-        if border is not none { fail entry.fault("the button already has a border") }
+        if border is not none { fail entry.refusal("the button already has a border") }
         border = parse_border(entry.rest)
-          else fail entry.fault("a border is one number of pixels, or four")
+          else fail entry.refusal("a border is one number of pixels, or four")
       }
       "stretch" => {
-        range = parse_stretch(entry)
-          else fail entry.fault("expected columns or rows, then FIRST-LAST, with FIRST below LAST")
+        range = parse_stretch(entry) else fail entry.refusal(
+          "expected columns or rows, then FIRST-LAST, with FIRST below LAST"
+        )
         stretches.push(range)
       }
-      else => fail entry.fault("expected button, state, ornament, border or stretch")
+      else => fail entry.refusal("expected button, state, ornament, border or stretch")
     }
   }
 
-  if states.is_empty() { fail heading.fault("the button {name} has no state") }
+  if states.is_empty() { fail heading.refusal("the button {name} has no state") }
   Button { name, states, layers, border, stretches }
 }
 
@@ -127,12 +132,12 @@ fn cut_word(text: Str) -> (Str, Str) {
 }
 
 fn Entry.name(self, word: Str) -> Name {
-  Name.of(word) else fail @fault("expected one name, made of a-z, 0-9, - and _")
+  Name.of(word) else fail @refusal("expected one name, made of a-z, 0-9, - and _")
 }
 
 fn Entry.source(self, path: Str) -> Source {
-  if path.is_empty() { fail @fault("expected a picture's path") }
+  if path.is_empty() { fail @refusal("expected a picture's path") }
   Source { line: @line, path }
 }
 
-fn Entry.fault(self, take reason: LogLine) -> Fault { Fault { line: @line, reason } }
+fn Entry.refusal(self, take reason: LogLine) -> Refusal { Refusal { line: @line, reason } }

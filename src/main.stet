@@ -6,7 +6,6 @@ import glue
 import io
 import system
 import ./kit
-import ./kit_list
 import ./old_module { OldModule }
 import ./overwrite
 import ./panel { Panel }
@@ -14,6 +13,7 @@ import ./panel_format
 import ./picture { Dimensions, Picture }
 import ./picture_file
 import ./png_file
+import ./refusal { Refusal }
 import ./report
 import ./trial
 
@@ -56,8 +56,6 @@ Draw is cli.Cli {
 }
 
 const standard_output: Path = "/dev/stdout"
-
-type Failure { message: LogLine }
 
 // How a command ends once it has saved all of its files.
 type Outcome = done | report_lost
@@ -155,10 +153,10 @@ fn pack(artwork: cli.File, options: Pack) -> Outcome {
     ornament = read_picture(layer)
   }
 
-  planned = Panel(art, ornament, options.border) catch e { fail Failure { message: "{e}" } }
+  planned = Panel(art, ornament, options.border) catch e { fail Refusal { reason: "{e}" } }
   file = planned.encode()
   trial.verify(file, planned, art) catch e {
-    fail Failure { message: "the panel failed its check, and wasn't saved: {e}" }
+    fail Refusal { reason: "the panel failed its check, and wasn't saved: {e}" }
   }
 
   is_output_taken = io.is_same_file(options.out.path(), standard_output)
@@ -195,8 +193,8 @@ fn draw(source: cli.File, options: Draw) {
   io.save(options.out.path(), png)
 }
 
-fn library_failure(subject: LogLine, error: glue.LibraryError) -> Failure {
-  Failure { message: "{subject}: {system.unquoted_line(error.message)}" }
+fn library_failure(subject: LogLine, error: glue.LibraryError) -> Refusal {
+  Refusal { reason: "{subject}: {system.unquoted_line(error.message)}" }
 }
 
 fn read_picture(file: cli.File) -> Picture {
@@ -206,7 +204,7 @@ fn read_picture(file: cli.File) -> Picture {
 
 fn refuse_to_overwrite(input: cli.File, out: cli.File) {
   if io.is_same_file(input.path(), out.path()) {
-    fail Failure { message: "--out would overwrite {input}" }
+    fail Refusal { reason: "--out would overwrite {input}" }
   }
 }
 
@@ -260,9 +258,7 @@ fn main() -> u8 {
   options = cli.read<Options>("panels", reject_repeats: true) catch e { return cli.report(e) }
   outcome = run(options.command) catch e {
     return match e {
-      Failure(failure) => io.report(1, "panels: {failure.message}")
-      kit.Refusal(refusal) => io.report(1, "panels: {refusal.message}")
-      kit_list.Fault(fault) => io.report(1, "panels: line {fault.line}: {fault.reason}")
+      Refusal(refusal) => io.report(1, "panels: {refusal}")
       io.Error(error) => io.report(1, "panels: {error}")
     }
   }
