@@ -5,7 +5,7 @@ limits src/main.stet
   // A kit's list may name a picture anywhere.
   may read anything
   may edit $--out
-  only src/kit may use system.any_path
+  only src/input may use system.any_path
   only src/overwrite may use system.Path.any_links
 
 foreign src/old_module sandboxed

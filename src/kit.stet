@@ -1,13 +1,12 @@
 // Packs each button in a kit's list, and saves the panels only once all of them have passed.
 import cli
 import io
-import system
+import ./input { Input, listed_path, was_read_from }
 import ./kit_list { Button, Name, Source }
-import ./overwrite { Identity }
+import ./overwrite { Outputs }
 import ./panel { Panel }
 import ./panel_format
 import ./picture { Dimensions, Picture }
-import ./picture_file
 import ./refusal { Refusal }
 import ./report
 import ./stretch
@@ -17,13 +16,6 @@ const sizes_name = "sizes.csv"
 
 // A button that's ready to save, with a file and a line of sizes.csv for each of its states.
 data Packed { files: List<List<u8>>, sizes: List<Text>, summary: Text }
-
-// `image` has the pixels that were found in the file that this line of the list names.
-spec fn was_read_from(list: cli.File, source: Source, image: Picture) -> Bool {
-  any io.read(path, _) returned bytes {
-    path == picture_path(list, source) and picture_file.was_decoded_as(bytes, image)
-  }
-}
 
 // `file` holds that panel, and has passed the old module's check against that artwork.
 spec fn has_passed(file: [u8], made: Panel, art: Picture) -> Bool {
@@ -41,8 +33,10 @@ spec fn was_packed_as(list: cli.File, button: Button, packed: Packed) -> Bool {
       and button.states.size == states.size
       and states.size == panels.size
       and panels.size == files.size
-      and every at, source in button.layers { was_read_from(list, source, layers[at]) }
-      and every at, state in button.states { was_read_from(list, state.source, states[at]) }
+      and every at, source in button.layers { was_read_from(listed_path(list, source), layers[at]) }
+      and every at, state in button.states {
+        was_read_from(listed_path(list, state.source), states[at])
+      }
       and every at, file in files { has_passed(file, panels[at], states[at]) }
       and report.tells_sizes(packed.summary, panels[0], states[0].size())
       and packed.sizes.size == files.size
@@ -99,8 +93,8 @@ pub fn pack(list: cli.File, folder: Path) {
   buttons = kit_list.parse(io.read(list.path()))
   if buttons.is_empty() { fail Refusal { reason: "the list has no button" } }
   early_turn = turn_to_read(list, buttons, folder)
-  outputs = overwrite.identities(output_paths(buttons, folder))
-  if overwrite.is_among(list.path(), outputs) {
+  outputs = Outputs.look_up(output_paths(buttons, folder))
+  if outputs.would_overwrite(list.path()) {
     fail Refusal { reason: "--out would overwrite the list" }
   }
 
@@ -133,7 +127,7 @@ fn turn_to_read(list: cli.File, buttons: [Button], folder: Path) -> io.Lock? {
 
   // A path that can't be followed, or a folder that's a file, is refused when it's used.
   inside = try sources.first_where(source => {
-    io.is_within(picture_path(list, source), folder) catch _ { false }
+    io.is_within(listed_path(list, source), folder) catch _ { false }
   })
 
   wait_for_turn(folder) catch e {
@@ -141,7 +135,7 @@ fn turn_to_read(list: cli.File, buttons: [Button], folder: Path) -> io.Lock? {
     if e.reason is not :missing { fail e }
 
     // The picture is missing too, even if another kit is about to save it.
-    fail inside.refusal("{io.error(picture_path(list, inside), :missing)}")
+    fail inside.refusal("{io.error(listed_path(list, inside), :missing)}")
   }
 }
 
@@ -195,13 +189,6 @@ fn panel_name(button: Name, state: Name) -> Text { "{button}.{state}.panel" }
 // Since `name` is data, a save refuses a link there, and so can't change any other file.
 fn output_path(folder: Path, name: Str) -> Path { "{folder}/{name}" }
 
-// The list is the user's own, and may name a picture anywhere.
-fn picture_path(list: cli.File, source: Source) -> Path {
-  is_absolute = source.path.starts_with("/")
-  folder = list.setting().parent_folder()
-  system.any_path(if is_absolute { "{source.path}" } else { "{folder}/{source.path}" })
-}
-
 fn output_paths(buttons: [Button], folder: Path) -> List<Path> {
   claim result.has(output_path(folder, sizes_name))
   claim every button in buttons {
@@ -220,12 +207,12 @@ fn output_paths(buttons: [Button], folder: Path) -> List<Path> {
   paths
 }
 
-fn pack_button(list: cli.File, button: Button, outputs: Set<Identity>) -> Packed {
+fn pack_button(list: cli.File, button: Button, outputs: Outputs) -> Packed {
   claim if succeeds { overwrite.were_all_cleared(outputs) }
   claim if succeeds { was_packed_as(list, button, result) }
 
   first = button.states[0].source
-  var states: List<Picture> = [read_picture(list, first, outputs)]
+  var states: List<Picture> = [Input.listed(list, first).read_picture(outputs)]
   size = states[0].size()
   if not panel.fits_format(states[0]) {
     fail first.refusal("{panel.Problem.wrong_artwork_size(size)}")
@@ -233,8 +220,9 @@ fn pack_button(list: cli.File, button: Button, outputs: Set<Identity>) -> Packed
 
   for index, state in button.states[1..] {
     invariant overwrite.were_all_cleared(outputs)
-    invariant states.size == index + 1
-      and every at, art in states { was_read_from(list, button.states[at].source, art) }
+    invariant states.size == index + 1 and every at, art in states {
+      was_read_from(listed_path(list, button.states[at].source), art)
+    }
 
     states.push(read_matching(list, state.source, outputs, size))
   }
@@ -243,7 +231,7 @@ fn pack_button(list: cli.File, button: Button, outputs: Set<Identity>) -> Packed
   for index, source in button.layers {
     invariant overwrite.were_all_cleared(outputs)
     invariant layers.size == index
-      and every at, layer in layers { was_read_from(list, button.layers[at], layer) }
+      and every at, layer in layers { was_read_from(listed_path(list, button.layers[at]), layer) }
 
     layers.push(read_matching(list, source, outputs, size))
   }
@@ -281,29 +269,11 @@ fn pack_button(list: cli.File, button: Button, outputs: Set<Identity>) -> Packed
   Packed { files, sizes, summary }
 }
 
-fn read_matching(
-  list: cli.File,
-  source: Source,
-  outputs: Set<Identity>,
-  size: Dimensions,
-) -> Picture {
-  image = read_picture(list, source, outputs)
+fn read_matching(list: cli.File, source: Source, outputs: Outputs, size: Dimensions) -> Picture {
+  image = Input.listed(list, source).read_picture(outputs)
   if image.size() != size {
     fail source.refusal("the picture is {image.size()}, but the button's first state is {size}")
   }
 
   image
-}
-
-fn read_picture(list: cli.File, source: Source, outputs: Set<Identity>) -> Picture {
-  claim if succeeds { was_read_from(list, source, result) }
-
-  path = picture_path(list, source)
-  is_overwritten = overwrite.is_among(path, outputs) catch e { fail source.refusal("{e}") }
-  if is_overwritten { fail source.refusal("--out would overwrite {source.path}") }
-
-  bytes = io.read(path) catch e { fail source.refusal("{e}") }
-  picture_file.decode(bytes) catch e {
-    fail source.refusal("can't read {source.path}: {system.unquoted_line(e.message)}")
-  }
 }

@@ -2,16 +2,15 @@
 // panels kit LIST --out FOLDER
 // panels draw PANEL --out PNG [--width PIXELS] [--height PIXELS]
 import cli
-import glue
 import io
 import system
+import ./input { Input, was_read_from }
 import ./kit
 import ./old_module { OldModule }
-import ./overwrite
+import ./overwrite { Outputs }
 import ./panel { Panel }
 import ./panel_format
 import ./picture { Dimensions, Picture }
-import ./picture_file
 import ./png_file
 import ./refusal { Refusal }
 import ./report
@@ -81,20 +80,11 @@ claim before io.save(_, _, durable) { durable }
 
 // The output has been found to be a different file from each one that was read.
 claim before io.save(out, _, _) {
-  every io.read(input, _) returned _ {
-    io.is_same_file(input, out) returned false or overwrite.were_told_apart(input, out)
-  }
+  every io.read(input, _) returned _ { overwrite.were_told_apart(input, out) }
 }
 
 // Only reports are printed beside a saved file, so the claims on them cover all printing.
 claim never uses Stdout except [pack, kit.pack, cli.read, cli.report, Stdout.flush]
-
-// `image` has the pixels that were found in the bytes that were read from `file`.
-spec fn was_read_from(file: cli.File, image: Picture) -> Bool {
-  any io.read(path, _) returned bytes {
-    path == file.path() and picture_file.was_decoded_as(bytes, image)
-  }
-}
 
 // These are the artwork, the ornament layer and the border that the user gave.
 spec fn were_given(
@@ -104,8 +94,8 @@ spec fn were_given(
   ornament: Picture?,
   border: Size?,
 ) -> Bool {
-  was_read_from(artwork, art) and border == options.border and match options.ornament {
-    some(file) => ornament is some(layer) and was_read_from(file, layer)
+  was_read_from(artwork.path(), art) and border == options.border and match options.ornament {
+    some(file) => ornament is some(layer) and was_read_from(file.path(), layer)
     none => ornament is none
   }
 }
@@ -145,13 +135,10 @@ fn pack(artwork: cli.File, options: Pack) -> Outcome {
     io.is_same_file(options.out.path(), standard_output) returned false
   }
 
-  refuse_to_overwrite(artwork, options.out)
-  art = read_picture(artwork)
+  outputs = Outputs.one(options.out.path())
+  art = Input.argument(artwork).read_picture(outputs)
   var ornament: Picture? = none
-  if options.ornament is some(layer) {
-    refuse_to_overwrite(layer, options.out)
-    ornament = read_picture(layer)
-  }
+  if options.ornament is some(layer) { ornament = Input.argument(layer).read_picture(outputs) }
 
   planned = Panel(art, ornament, options.border) catch e { fail Refusal { reason: "{e}" } }
   file = planned.encode()
@@ -177,9 +164,9 @@ fn flush_report() -> Outcome {
 fn draw(source: cli.File, options: Draw) {
   claim if succeeds { io.save(options.out.path()) returned _ }
 
-  refuse_to_overwrite(source, options.out)
-  file = io.read(source.path())
-  sizes = OldModule.measure(file) catch e { fail library_failure("{source}", e) }
+  panel_file = Input.argument(source)
+  file = panel_file.read_bytes(Outputs.one(options.out.path()))
+  sizes = OldModule.measure(file) catch e { fail panel_file.undecodable(e) }
 
   size = Dimensions {
     width: options.width else sizes.original.width,
@@ -187,25 +174,11 @@ fn draw(source: cli.File, options: Draw) {
   }
 
   png = png_file.encode(old_module.draw(file, size)) catch e {
-    fail library_failure("can't draw {source} (minimum {sizes.minimum}) at {size}", e)
+    why = system.unquoted_line(e.message)
+    fail Refusal { reason: "can't draw {source} (minimum {sizes.minimum}) at {size}: {why}" }
   }
 
   io.save(options.out.path(), png)
-}
-
-fn library_failure(subject: LogLine, error: glue.LibraryError) -> Refusal {
-  Refusal { reason: "{subject}: {system.unquoted_line(error.message)}" }
-}
-
-fn read_picture(file: cli.File) -> Picture {
-  bytes = io.read(file.path())
-  picture_file.decode(bytes) catch e { fail library_failure("{file}", e) }
-}
-
-fn refuse_to_overwrite(input: cli.File, out: cli.File) {
-  if io.is_same_file(input.path(), out.path()) {
-    fail Refusal { reason: "--out would overwrite {input}" }
-  }
 }
 
 fn run(command: Command) -> Outcome {
