@@ -3,9 +3,9 @@ import cli
 import io
 import ./input { Input, listed_path, was_read_from }
 import ./kit_list { Button, Name, Source }
+import ./outcome { Outcome, flush_report }
 import ./overwrite { Outputs }
 import ./panel { Panel }
-import ./panel_format
 import ./picture { Dimensions, Picture }
 import ./refusal { Refusal }
 import ./report
@@ -16,12 +16,6 @@ const sizes_name = "sizes.csv"
 
 // A button that's ready to save, with a file and a line of sizes.csv for each of its states.
 data Packed { files: List<List<u8>>, sizes: List<Text>, summary: Text }
-
-// `file` holds that panel, and has passed the old module's check against that artwork.
-spec fn has_passed(file: [u8], made: Panel, art: Picture) -> Bool {
-  panel_format.reads_as(file, made.columns, made.rows, made.stored)
-    and trial.verify(file, made, art) returned _
-}
 
 // The files hold the panels that were planned together, from just what the button's lines give.
 spec fn was_packed_as(list: cli.File, button: Button, packed: Packed) -> Bool {
@@ -37,7 +31,7 @@ spec fn was_packed_as(list: cli.File, button: Button, packed: Packed) -> Bool {
       and every at, state in button.states {
         was_read_from(listed_path(list, state.source), states[at])
       }
-      and every at, file in files { has_passed(file, panels[at], states[at]) }
+      and every at, file in files { trial.has_passed(file, panels[at], states[at]) }
       and report.tells_sizes(packed.summary, panels[0], states[0].size())
       and packed.sizes.size == files.size
       and every at, line in packed.sizes {
@@ -57,7 +51,7 @@ spec fn came_from(list: cli.File, button: Button, packed: Packed) -> Bool {
   }
 }
 
-pub fn pack(list: cli.File, folder: Path) {
+pub fn run(list: cli.File, folder: Path) -> Outcome {
   // The buttons are those in the user's list.
   claim before kit_list.parse(text) {
     any io.read(path, _) returned bytes { path == list.path() and bytes == text }
@@ -114,6 +108,8 @@ pub fn pack(list: cli.File, folder: Path) {
     Console.print("{button.name}: {button.states.map(state => state.name[..]).join(", ")}")
     Console.print(packed[index].summary)
   }
+
+  flush_report()
 }
 
 // Keeps other kits out of the folder until the result is dropped, or this run ends. The lock is on
@@ -253,11 +249,10 @@ fn pack_button(list: cli.File, button: Button, outputs: Outputs) -> Packed {
     }
 
     invariant files.size == at
-      and every done, file in files { has_passed(file, panels[done], states[done]) }
+      and every done, file in files { trial.has_passed(file, panels[done], states[done]) }
 
     state = button.states[at]
-    file = planned.encode()
-    trial.verify(file, planned, states[at]) catch e {
+    file = trial.checked_file(planned, states[at]) catch e {
       fail state.source.refusal("the panel failed its check, and nothing was saved: {e}")
     }
 

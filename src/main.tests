@@ -5,6 +5,9 @@ import server/scenarios {
   write_file,
 }
 import ./old_module { OldModule }
+import ./panel { Panel }
+import ./picture { Dimensions }
+import ./png_file
 import ./sketches { sketch }
 
 const button = "a-=-=-=b |xxxxxx| |xxxxxx| c------d"

@@ -35,9 +35,24 @@ spec fn shows(pixels: [Pixel], art: Picture, xs: [Int], ys: [Int]) -> Bool {
   }
 }
 
+// `file` holds that panel, and has passed the old module's check against that artwork.
+pub spec fn has_passed(file: [u8], made: Panel, art: Picture) -> Bool {
+  panel_format.reads_as(file, made.columns, made.rows, made.stored)
+    and verify(file, made, art) returned _
+}
+
+// Returns the bytes to save for a panel that was planned from `art`, if they pass.
+pub fn checked_file(planned: Panel, art: Picture) -> List<u8> {
+  claim if succeeds { has_passed(result, planned, art) }
+
+  file = planned.encode()
+  verify(file, planned, art)
+  file
+}
+
 // Fails unless `file` draws as it should at its original size, at its minimum size, and with the
 // flexible bands of each axis doubled.
-pub fn verify(file: [u8], planned: Panel, art: Picture) {
+fn verify(file: [u8], planned: Panel, art: Picture) {
   claim if succeeds {
     any OldModule.measure(measured) returned answer {
       measured == file
