@@ -6,6 +6,7 @@ import server/scenarios {
 }
 import ./main
 import ./old_module { OldModule }
+import ./picture { Dimensions }
 import ./picture_file
 import ./png_chunks { Chunk, chunk, png_of, row_stream }
 import ./png_file

@@ -14,7 +14,7 @@ pub type Name = Text
 // A picture's path as it's written, and the line that it's on.
 pub data Source { line: Size, path: Text }
 
-pub data State { name: Name, source: Source }
+pub data State { name: Name, source: Source, file_name: Text }
 
 pub data Button {
   name: Name,
@@ -29,7 +29,18 @@ pub fn Source.refusal(self, take reason: LogLine) -> Refusal { Refusal { line: @
 // A line that's neither blank nor a comment.
 data Entry { line: Size, keyword: Str, rest: Str }
 
+// Each state is saved as BUTTON.STATE.panel.
+spec fn has_file_names(button: Name, states: [State]) -> Bool {
+  every state in states {
+    state.file_name.bytes == button.bytes + "." + state.name.bytes + ".panel"
+  }
+}
+
 pub fn parse(list: [u8]) -> List<Button> {
+  claim if succeeds {
+    every button in result { has_file_names(button.name, button.states) }
+  }
+
   entries = entries_in(list.strip_prefix(byte_order_mark) else list)
   var buttons = List<Button>(), names = Set<Name>(), start = 0
   while start < entries.size {
@@ -66,6 +77,8 @@ fn entries_in(list: [u8]) -> List<Entry> {
 }
 
 fn parse_button(heading: Entry, owned: [Entry]) -> Button {
+  claim if succeeds { has_file_names(result.name, result.states) }
+
   if heading.keyword != "button" { fail heading.refusal("expected a button first") }
   name = heading.name(heading.rest)
 
@@ -75,7 +88,12 @@ fn parse_button(heading: Entry, owned: [Entry]) -> Button {
     match entry.keyword {
       "state" => {
         (word, path) = cut_word(entry.rest)
-        state = State { name: entry.name(word), source: entry.source(path) }
+        state = State {
+          name: entry.name(word),
+          source: entry.source(path),
+          file_name: "{name}.{word}.panel",
+        }
+
         if state_names.has(state.name) {
           fail entry.refusal("the button already has a state {word}")
         }

@@ -1,5 +1,5 @@
-fn state(name: Name, line: Size, path: Str) -> State {
-  State { name, source: Source { line, path } }
+fn state(name: Name, line: Size, path: Str, file_name: Str) -> State {
+  State { name, source: Source { line, path }, file_name }
 }
 
 // The line that a list is refused for.
@@ -24,14 +24,17 @@ test "a button owns the lines up to the next, in any order" {
   expect parse(list) == [
     Button {
       name: "ok",
-      states: [state("normal", 4, "art/ok.png"), state("hover", 7, "art/ok hover.png")],
+      states: [
+        state("normal", 4, "art/ok.png", "ok.normal.panel"),
+        state("hover", 7, "art/ok hover.png", "ok.hover.panel"),
+      ],
       layers: [Source { line: 3, path: "art/gem.png" }, Source { line: 8, path: "/art/#2.png" }],
       border: Border { left: 1, top: 2, right: 3, bottom: 4 },
       stretches: [],
     },
     Button {
       name: "tick-box_2",
-      states: [state("normal", 10, "../tick.png")],
+      states: [state("normal", 10, "../tick.png", "tick-box_2.normal.panel")],
       layers: [],
       border: none,
       stretches: [],
@@ -51,7 +54,7 @@ test "spaces and tabs separate words, and with CRs are ignored at a line's ends"
   ]
   expect parse(lines.map(line => "{edge}{line}{edge}").join("\n"))
     == parse("\n\nbutton ok\nstate on é  \tb.png\nborder 1 2 3 4\n")
-  expect parse(lines.join("\n"))[0].states == [state("on", 4, "é  \tb.png")]
+  expect parse(lines.join("\n"))[0].states == [state("on", 4, "é  \tb.png", "ok.on.panel")]
 }
 
 test "a border of one number is read as --border is" {
