@@ -10,6 +10,7 @@ import ./picture { Dimensions }
 import ./picture_file
 import ./png_chunks { Chunk, chunk, png_of, row_stream }
 import ./png_file
+import ./report
 import ./sketches { sketch }
 
 const plain_row = "|bbbbbbbbbbbbbbbb| "

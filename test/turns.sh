@@ -34,3 +34,11 @@ for _ in $(seq 5); do
   timeout 60 "$PROGRAM" kit 12.txt -o ship > report
   is_like 12
 done
+
+# A kit's turn is over before it prints. This report is more than a pipe holds, so it has to wait.
+seq 400 | awk '{ print "button b" $1 "\nstate on button.panel" }' > many.txt
+"$PROGRAM" kit many.txt -o ship | {
+  read -r _
+  timeout 60 "$PROGRAM" kit 12.txt -o ship > report
+  test "$(wc -c)" -gt 65536
+}
