@@ -6,6 +6,7 @@ import server/scenarios {
 }
 import ./old_module { OldModule }
 import ./panel { Panel }
+import ./panel_file
 import ./picture { Dimensions }
 import ./png_file
 import ./sketches { sketch }
@@ -247,7 +248,7 @@ test "an option that's given twice is refused, so that neither value is lost" wi
 
   with_tool(() => {
     write_file("blank.png", png_file.encode(sketch("........ ".repeat(4))))
-    write_file("panel", Panel(sketch(button), none, none).encode())
+    write_file("panel", panel_file.encode(Panel(sketch(button), none, none)))
     expect run_command(command)
       == CommandResult { exit_code: 2, stderr: "panels: {option} was given twice (see --help)\n" }
     expect read_file_bytes("out") is none
@@ -270,7 +271,7 @@ test "whatever fails, the output is the old file or the new one" with scenarios 
 
 test "whatever fails, draw's output is the old file or the new one" with scenarios {
   with_tool(() => {
-    write_file("panel", Panel(sketch(button), none, none).encode())
+    write_file("panel", panel_file.encode(Panel(sketch(button), none, none)))
     check_all_or_nothing("draw panel -o notes")
   })
 }

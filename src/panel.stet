@@ -1,5 +1,5 @@
-// Makes a compact panel from artwork, and writes it in the format of legacy/panel.h.
-import ./bands { Band, Ends, Kind, covers, is_true_to }
+// Plans a compact panel from artwork: its bands, and the pixels that it stores.
+import ./bands { Band, Ends, covers, is_true_to }
 import ./panel_format { original_length, smallest_length }
 import ./picture { Dimensions, Line, Picture, Pixel, columns_of }
 
@@ -427,51 +427,6 @@ pub fn Panel.minimum_size(self) -> Dimensions {
     and 1 <= result.height <= original_length(@rows)
 
   @stored.size()
-}
-
-pub fn Panel.encode(self) -> List<u8> {
-  claim panel_format.reads_as(result, @columns, @rows, @stored)
-  claim never panics  // Every count and length fits in its 16 bits.
-
-  var file = copy "PANL".bytes
-  put_axis(edit file, @columns)
-  put_axis(edit file, @rows)
-  put_pixels(edit file, @stored)
-  file
-}
-
-fn put_axis(edit file: List<u8>, axis: [Band]) {
-  claim (old file).is_prefix_of(file) and panel_format.reads_as_axis(file[old file.size..], axis)
-
-  file.put_be16(u16(axis.size))
-  for band in axis { put_band(edit file, band) }
-}
-
-fn put_band(edit file: List<u8>, band: Band) {
-  claim (old file).is_prefix_of(file) and panel_format.reads_as_band(file[old file.size..], band)
-
-  file.push(kind_code(band.kind))
-  file.put_be16(u16(band.length()))
-  file.put_be16(u16(band.stored))
-}
-
-fn put_pixels(edit file: List<u8>, stored: Picture) {
-  claim (old file).is_prefix_of(file)
-    and panel_format.reads_as_pixels(file[old file.size..], stored)
-
-  for row in stored.rows { put_row(edit file, row) }
-}
-
-fn put_row(edit file: List<u8>, row: Line) {
-  claim (old file).is_prefix_of(file) and panel_format.reads_as_row(file[old file.size..], row)
-
-  for pixel in row { file.put_be32(pixel) }
-}
-
-table kind_code(kind: Kind) -> u8 {
-  :fixed     => 0
-  :stretched => 1
-  :repeated  => 2
 }
 
 spec fn kept_lines(axis: [Band]) -> [Int] {

@@ -1,3 +1,4 @@
+import ./bands { Kind }
 import ./models { model_bands_in }
 import ./sketches { all_words, sketch }
 
@@ -5,15 +6,6 @@ test "a panel stores each stretched line and each motif once" {
   panel = Panel(sketch("a-=-=-=b |xxxxxx| |xxxxxx| c------d"), none, none)
   expect panel.stored == sketch("a-=b |xx| c--d")
   expect panel.minimum_size() == Dimensions { width: 4, height: 3 }
-}
-
-test "the file is laid out as panel.h says" {
-  expect Panel(sketch("[ababab [ababab"), none, none).encode() == concat([
-    "PANL",
-    [0, 2, 0, 0, 1, 0, 1, 2, 0, 6, 0, 2],
-    [0, 1, 1, 0, 2, 0, 1],
-    ['[', 0x10, 0x20, 0xff, 'a', 0x10, 0x20, 0xff, 'b', 0x10, 0x20, 0xff],
-  ])
 }
 
 test "a mark pins its column and its row, even in plain artwork" {

@@ -1,5 +1,6 @@
 import glue
 import ./panel { Panel }
+import ./panel_file
 import ./picture { Pixel }
 import ./sketches { sketch }
 
@@ -9,7 +10,7 @@ test "a PNG, the old writer's panel and a compact panel all give the same artwor
   art = sketch(button)
   expect decode(png_file.encode(art)) == art
   expect decode(OldModule.save(art.flat(), 8, 5, each(0, 1, 2))) == art
-  expect decode(Panel(art, none, none).encode()) == art
+  expect decode(panel_file.encode(Panel(art, none, none))) == art
 }
 
 test "a panel keeps the hidden colors of its transparent pixels" (pixels: [Pixel; 6]) {
@@ -17,7 +18,7 @@ test "a panel keeps the hidden colors of its transparent pixels" (pixels: [Pixel
 }
 
 test "a panel that's cut short is refused" {
-  file = Panel(sketch(button), none, none).encode()
+  file = panel_file.encode(Panel(sketch(button), none, none))
   for size in 4..file.size {
     expect decode(file[..size]) fails glue.LibraryError {
       message: "it isn't a panel file, or it's damaged",

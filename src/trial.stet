@@ -3,6 +3,7 @@ import glue
 import ./bands { Band }
 import ./old_module { OldModule, Sizes }
 import ./panel { Panel }
+import ./panel_file
 import ./panel_format { lines_when_doubled, lines_when_smallest, smallest_length }
 import ./picture { Dimensions, Picture, Pixel }
 
@@ -45,7 +46,7 @@ pub spec fn has_passed(file: [u8], made: Panel, art: Picture) -> Bool {
 pub fn checked_file(planned: Panel, art: Picture) -> List<u8> {
   claim if succeeds { has_passed(result, planned, art) }
 
-  file = planned.encode()
+  file = panel_file.encode(planned)
   verify(file, planned, art)
   file
 }

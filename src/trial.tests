@@ -30,7 +30,7 @@ test "generated artwork passes, with its ornament in fixed bands" (
   for (x, y) in places { layer.rows[y][x] = 0xff }
 
   planned = Panel(art, layer, border.map(width => Size(width)))
-  verify(planned.encode(), planned, art)
+  verify(panel_file.encode(planned), planned, art)
   for (x, y) in places {
     expect is_fixed_at(planned.columns, x) and is_fixed_at(planned.rows, y)
   }
@@ -39,7 +39,7 @@ test "generated artwork passes, with its ornament in fixed bands" (
   narrower = Dimensions { ..minimum, width: minimum.width - 1 }
   shorter = Dimensions { ..minimum, height: minimum.height - 1 }
   for size in [narrower, shorter] {
-    expect old_module.draw(planned.encode(), size) fails glue.LibraryError { .. }
+    expect old_module.draw(panel_file.encode(planned), size) fails glue.LibraryError { .. }
   }
 }
 
@@ -51,7 +51,7 @@ test "counts and lengths that need two bytes reach the old module" {
   planned = Panel(art, none, 0)
   expect planned.columns == [Band { kind: :repeated, start: 0, end: 600, stored: 300 }]
   expect planned.rows.size == 300
-  verify(planned.encode(), planned, art)
+  verify(panel_file.encode(planned), planned, art)
 }
 
 const framed = "ab-=-=-=cd efghghghij ||xxxxxx!| ||xxxxxx!| kl------mn op------qr"
@@ -59,8 +59,8 @@ const framed = "ab-=-=-=cd efghghghij ||xxxxxx!| ||xxxxxx!| kl------mn op------q
 test "a file with any byte changed doesn't pass" {
   art = sketch(framed)
   planned = Panel(art, none, none)
-  for at in 0..planned.encode().size {
-    var file = planned.encode()
+  for at in 0..panel_file.encode(planned).size {
+    var file = panel_file.encode(planned)
     file[at] ^= 1
     expect verify(file, planned, art) fails _
   }
@@ -88,7 +88,7 @@ test "one wrong pixel in any of the four drawings doesn't pass" {
   OldModule.draw_pixels.answer_next(pixels)
 
   size = drawing.size()
-  expect verify(planned.encode(), planned, art) fails Mismatch.wrong_drawing(size)
+  expect verify(panel_file.encode(planned), planned, art) fails Mismatch.wrong_drawing(size)
 }
 
 test "one wrong side in the measured sizes doesn't pass" {
@@ -101,12 +101,12 @@ test "one wrong side in the measured sizes doesn't pass" {
     minimum: Dimensions { width: sides[2], height: sides[3] },
   })
 
-  expect verify(planned.encode(), planned, art) fails Mismatch.wrong_sizes(_)
+  expect verify(panel_file.encode(planned), planned, art) fails Mismatch.wrong_sizes(_)
 }
 
 test "a file whose sizes are right, but that stretches the ornament, doesn't pass" {
   (art, layer, other_layer) = each(("aabb", "..##", "##.."), ("a a b b", ". . # #", "# # . ."))
-  file = Panel(sketch(art), sketch(other_layer), none).encode()
+  file = panel_file.encode(Panel(sketch(art), sketch(other_layer), none))
   expect old_module.draw(file, sketch(art).size()) == sketch(art)
   expect verify(
     file,
@@ -124,7 +124,7 @@ test "the old writer's file doesn't pass, though it's right at its original size
 
 test "where the old writer was right, a smaller file draws the same at every size" {
   art = sketch("a-----b |xxxxx| |xxxxx| |xxxxx| c_____d")
-  (before, after) = (OldModule.save(art.flat(), 7, 5, 1), Panel(art, none, none).encode())
+  (before, after) = (OldModule.save(art.flat(), 7, 5, 1), panel_file.encode(Panel(art, none, none)))
   expect after.size < before.size
 
   size = Dimensions { width: each(3..12), height: each(3..8) }
@@ -148,7 +148,7 @@ test "drawn at any one size, generated states take each pixel from the same plac
   })
 
   panels = panel.in_step(states, [], none)
-  for at, made in panels { verify(made.encode(), made, states[at]) }
+  for at, made in panels { verify(panel_file.encode(made), made, states[at]) }
 
   minimum = panels[0].minimum_size()
   size = Dimensions {
@@ -160,7 +160,8 @@ test "drawn at any one size, generated states take each pixel from the same plac
   for at, made in panels {
     expect places_drawn(made, size) == places
     pixels = states[at].flat()
-    expect old_module.draw(made.encode(), size).flat() == places.map(place => pixels[place])
+    expect old_module.draw(panel_file.encode(made), size).flat()
+      == places.map(place => pixels[place])
   }
 }
 
@@ -181,7 +182,7 @@ test "drawn at any size, each line outside the given ranges appears just once" (
   length += each(0, 3)
   art = sketch(if axis is :columns { "a".repeat(length) } else { "a ".repeat(length) })
   made = panel.in_step([art], [], none, ranges)[0]
-  verify(made.encode(), made, art)
+  verify(panel_file.encode(made), made, art)
 
   minimum = length - ranges.sum(range => range.end - range.start - 1)
   for side in [minimum, minimum + 1, length - 1, length + 1, minimum + extra] {
@@ -198,7 +199,7 @@ test "drawn at any size, each line outside the given ranges appears just once" (
 // Draws the panel with each stored pixel replaced by its place in the artwork.
 fn places_drawn(made: Panel, size: Dimensions) -> List<Pixel> {
   width = made.columns.sum(band => band.length())
-  var file = made.encode()
+  var file = panel_file.encode(made)
   file.truncate(file.size - 4 * made.stored.flat().size)
   for y in panel.stored_lines(made.rows) {
     for x in panel.stored_lines(made.columns) { file.put_be32(u32(y * width + x)) }
