@@ -1,6 +1,8 @@
 // Parses the list of a kit's buttons.
-import ./panel { Axis, Border, Stretch }
+import ./border { Border }
+import ./picture { Axis }
 import ./refusal { Refusal }
+import ./stretch { Stretch }
 
 const blanks = ascii_set(" \t")
 const line_padding = ascii_set(" \t\r")

@@ -1,7 +1,9 @@
 // Plans a compact panel from artwork: its bands, and the pixels that it stores.
 import ./bands { Band, Ends, covers, is_true_to }
+import ./border { Border }
 import ./panel_format { original_length, smallest_length }
-import ./picture { Dimensions, Line, Picture, Pixel, columns_of }
+import ./picture { Dimensions, Line, Picture, columns_of, is_mark }
+import ./stretch { Stretch, can_stretch, follows_ranges, given_bands }
 
 const max_side = 65_535  // This is the format's PANEL_MAX_SIDE.
 
@@ -17,23 +19,6 @@ pub type Panel {
 pub spec fn is_compact(axis: [Band]) -> Bool {
   every band in axis { band.stored == panel_format.smallest_band_length(band) }
 }
-
-// How many lines are kept fixed at each edge.
-pub data Border { left: Size, top: Size, right: Size, bottom: Size }
-
-pub fn Border.equal(width: Size) -> Border {
-  claim result.left == width
-    and result.top == width
-    and result.right == width
-    and result.bottom == width
-
-  Border { left: width, top: width, right: width, bottom: width }
-}
-
-pub type Axis = columns | rows
-
-// The columns or rows in start..end, which this line of a kit's list makes one stretched band.
-pub data Stretch { line: Size, axis: Axis, start: Size, end: Size } where start + 2 <= end
 
 pub type Problem =
   | wrong_artwork_size(Dimensions)
@@ -121,78 +106,6 @@ pub spec fn has_fixed_border(made: Panel, art: Picture, border: Border) -> Bool 
     and has_fixed_ends(made.rows, art.rows.size, border.top, border.bottom)
 }
 
-// The range is inside the artwork, and clear of the border.
-pub spec fn is_placed(range: Stretch, size: Dimensions, border: Border?) -> Bool {
-  match range.axis {
-    :columns => range.end <= size.width
-      and if border is some(edges) {
-        edges.left <= range.start and range.end <= size.width - edges.right
-      }
-    :rows => range.end <= size.height
-      and if border is some(edges) {
-        edges.top <= range.start and range.end <= size.height - edges.bottom
-      }
-  }
-}
-
-pub spec fn have_no_overlap(stretches: [Stretch]) -> Bool {
-  every later, range in stretches {
-    every earlier in 0..later {
-      other = stretches[earlier]
-      other.axis != range.axis or other.end <= range.start or range.end <= other.start
-    }
-  }
-}
-
-pub spec fn has_identical_lines(range: Stretch, art: Picture) -> Bool {
-  match range.axis {
-    :columns => range.end <= art.width and every row in art.rows {
-      every x in range.start..range.end { row[x] == row[range.start] }
-    }
-    :rows => range.end <= art.rows.size
-      and every y in range.start..range.end { art.rows[y] == art.rows[range.start] }
-  }
-}
-
-pub spec fn is_unmarked(range: Stretch, layer: Picture) -> Bool {
-  every y, row in layer.rows {
-    every x, pixel in row {
-      at = if range.axis is :columns { x } else { y }
-      if range.start <= at < range.end { pixel % 256 == 0 }
-    }
-  }
-}
-
-// Each range can be a stretched band without breaking a rule for any state's panel.
-pub spec fn can_stretch(
-  stretches: [Stretch],
-  states: [Picture],
-  layers: [Picture],
-  border: Border?,
-) -> Bool {
-  states.size >= 1 and have_no_overlap(stretches) and every range in stretches {
-    is_placed(range, states[0].size(), border)
-      and every art in states { has_identical_lines(range, art) }
-      and every layer in layers { is_unmarked(range, layer) }
-  }
-}
-
-spec fn is_band_of(band: Band, range: Stretch) -> Bool {
-  band.kind is :stretched and band.start == range.start and band.end == range.end
-}
-
-// Each range on this axis is one stretched band. If it has any, nothing else grows or shrinks.
-spec fn follows_ranges(made: [Band], stretches: [Stretch], axis: Axis) -> Bool {
-  every range in stretches {
-    if range.axis == axis {
-      any band in made { is_band_of(band, range) } and every band in made {
-        band.kind is :fixed
-          or any given in stretches { given.axis == axis and is_band_of(band, given) }
-      }
-    }
-  }
-}
-
 pub fn fits_format(art: Picture) -> Bool {
   claim result == (1 <= art.width <= 65_535 and 1 <= art.rows.size <= 65_535)
 
@@ -262,8 +175,8 @@ pub fn in_step(
       and follows_ranges(made.rows, stretches, :rows)
   }
 
-  across = border.map(edges => Ends { first: edges.left, last: edges.right })
-  down = border.map(edges => Ends { first: edges.top, last: edges.bottom })
+  across = border.map(edges => edges.ends(:columns))
+  down = border.map(edges => edges.ends(:rows))
   (width, height) = (states[0].width, states[0].rows.size)
   columns =
     given_bands(stretches, :columns, width) else shared_columns(states, layers, width, across)
@@ -301,36 +214,6 @@ pub fn in_step(
   }
 
   states.map(art => cut(art, columns, rows))
-}
-
-// Returns none if the designer gave no range on this axis.
-fn given_bands(stretches: [Stretch], axis: Axis, size: Size) -> List<Band>? {
-  proved require have_no_overlap(stretches)
-  proved require every range in stretches {
-    if range.axis == axis { range.end <= size }
-  }
-
-  claim (result is none) == every range in stretches { range.axis != axis }
-  claim if result is some(made) { covers(made, size) and follows_ranges(made, stretches, axis) }
-  claim if result is some(made) {
-    every band in made {
-      band.end <= size and band.stored == panel_format.smallest_band_length(band)
-    }
-  }
-
-  claim if result is some(made) {
-    every band in made {
-      band.kind is :fixed
-        or any range in stretches { range.axis == axis and is_band_of(band, range) }
-    }
-  }
-
-  given = stretches.filter(range => range.axis == axis).map(range => range.band())
-  if given.is_empty() { none } else { bands.fill_with_fixed(given, size) }
-}
-
-fn Stretch.band(self) -> Band {
-  Band { kind: :stretched, start: @start, end: @end, stored: 1 }
 }
 
 // Each column is taken from all the states together, so two are identical only if they are in each.
@@ -403,8 +286,6 @@ fn cut(art: Picture, columns: [Band], rows: [Band]) -> Panel {
   proof panel_format.lengths_add_up(rows, art.rows.size)
   Panel { columns, rows, stored: art.select(stored_lines(columns), stored_lines(rows)) }
 }
-
-pub fn is_mark(pixel: Pixel) -> Bool { (pixel & 0xff) != 0 }
 
 pub fn stored_lines(axis: [Band]) -> List<Size> {
   claim result == kept_lines(axis)

@@ -1,5 +1,6 @@
 import ./bands { Kind }
 import ./models { model_bands_in }
+import ./picture { Axis }
 import ./sketches { all_words, sketch }
 
 test "a panel stores each stretched line and each motif once" {
@@ -102,15 +103,15 @@ test "two states have the bands that the rules in NOTES.md choose for their pair
   }
 }
 
-fn stretch(axis: Axis, start: Size, end: Size) -> Stretch { Stretch { line: 1, axis, start, end } }
+fn range_on(axis: Axis, start: Size, end: Size) -> Stretch { Stretch { line: 1, axis, start, end } }
 
 test "each range is its own band, however short, at an edge or touching another" {
   states = ["a", "b"].map(color => sketch("{color.repeat(16)} ".repeat(4)))
   ranges = [
-    stretch(:columns, 12, 16),
-    stretch(:columns, 0, 2),
-    stretch(:rows, 0, 2),
-    stretch(:columns, 4, 12),
+    range_on(:columns, 12, 16),
+    range_on(:columns, 0, 2),
+    range_on(:rows, 0, 2),
+    range_on(:columns, 4, 12),
   ]
   for made in in_step(states, [], none, ranges) {
     expect shape(made.columns)
@@ -128,8 +129,8 @@ test "beside a range nothing repeats, and the other axis has the bands that it h
   }
 
   found = in_step([art], [], border)[0]
-  wide = in_step([art], [], border, [stretch(:columns, 11, 13)])[0]
-  tall = in_step([art], [], border, [stretch(:rows, 11, 13)])[0]
+  wide = in_step([art], [], border, [range_on(:columns, 11, 13)])[0]
+  tall = in_step([art], [], border, [range_on(:rows, 11, 13)])[0]
   expect shape(wide.columns) == [(:fixed, 11, 11), (:stretched, 13, 1), (:fixed, 15, 2)]
   expect tall.rows == wide.columns
   expect wide.rows == found.rows and tall.columns == found.columns

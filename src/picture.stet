@@ -3,13 +3,26 @@
 // A color, as 0xRRGGBBAA.
 pub type Pixel = u32
 
+// In an ornament layer, each pixel that isn't fully transparent is a mark.
+pub fn is_mark(pixel: Pixel) -> Bool { (pixel & 0xff) != 0 }
+
 // One row or one column of a picture.
 pub type Line = List<Pixel>
+
+pub type Axis = columns | rows
 
 pub data Dimensions { width: Size, height: Size }
 
 Dimensions is Shown {
   fn text(self) -> LogLine { "{@width}x{@height}" }
+}
+
+// How many lines there are on this axis.
+pub fn Dimensions.length(self, axis: Axis) -> Size {
+  match axis {
+    :columns => @width
+    :rows => @height
+  }
 }
 
 pub data Picture { width: Size, rows: List<Line> } where every row in rows { row.size == width }

@@ -1,4 +1,6 @@
+import ./picture { Axis }
 import ./sketches { sketch }
+import ./stretch { Stretch }
 
 type Shade = u8 where it < 3
 type Copies = Int where 1 <= it <= 5
@@ -171,12 +173,12 @@ test "drawn at any size, each line outside the given ranges appears just once" (
   extra: u8,
 ) {
   // Each part is a gap and then a range. The artwork is plain, so any of it could have grown.
-  axis = each(panel.Axis.all)
-  var ranges = List<panel.Stretch>(), length = 0
+  axis = each(Axis.all)
+  var ranges = List<Stretch>(), length = 0
   for (gap, copies) in [first] + parts.first_items(7) {
     start = length + gap
     length = start + 1 + copies
-    ranges.insert(0, panel.Stretch { line: 1, axis, start, end: length })
+    ranges.insert(0, Stretch { line: 1, axis, start, end: length })
   }
 
   length += each(0, 3)
