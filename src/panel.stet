@@ -1,8 +1,8 @@
 // Plans a compact panel from artwork: its bands, and the pixels that it stores.
-import ./bands { Band, Ends, covers, is_true_to }
+import ./bands { Band, covers, is_true_to }
 import ./border { Border }
 import ./panel_format { original_length, smallest_length }
-import ./picture { Dimensions, Line, Picture, columns_of, is_mark }
+import ./picture { Axis, Dimensions, Line, Picture, columns_of, lines_of }
 import ./stretch { Stretch, can_stretch, follows_ranges, given_bands }
 
 const max_side = 65_535  // This is the format's PANEL_MAX_SIDE.
@@ -175,93 +175,57 @@ pub fn in_step(
       and follows_ranges(made.rows, stretches, :rows)
   }
 
-  across = border.map(edges => edges.ends(:columns))
-  down = border.map(edges => edges.ends(:rows))
-  (width, height) = (states[0].width, states[0].rows.size)
-  columns =
-    given_bands(stretches, :columns, width) else shared_columns(states, layers, width, across)
-  rows = given_bands(stretches, :rows, height) else shared_rows(states, layers, height, down)
-
-  // Columns that match in every row are identical.
-  prove every art in states {
-    every range in stretches {
-      if range.axis is :columns {
-        every x in range.start..range.end { columns_of(art)[x] == columns_of(art)[range.start] }
-      }
-    }
-  }
-
-  // Whether they were given or found, each axis's bands keep every rule.
-  prove every art in states {
-    every band in columns { is_true_to(band, columns_of(art)) }
-  }
-
-  prove every art in states {
-    every band in rows { is_true_to(band, art.rows) }
-  }
-
-  prove every layer in layers {
-    every y, row in layer.rows {
-      every x, pixel in row {
-        if pixel % 256 != 0 { is_fixed(columns, x) and is_fixed(rows, y) }
-      }
-    }
-  }
-
-  prove if border is some(edges) {
-    has_fixed_ends(columns, width, edges.left, edges.right)
-      and has_fixed_ends(rows, height, edges.top, edges.bottom)
-  }
-
+  columns = shared_bands(:columns, states, layers, border, stretches)
+  rows = shared_bands(:rows, states, layers, border, stretches)
   states.map(art => cut(art, columns, rows))
 }
 
-// Each column is taken from all the states together, so two are identical only if they are in each.
-fn shared_columns(states: [Picture], layers: [Picture], width: Size, border: Ends?) -> List<Band> {
-  require every art in states { art.width == width }
-  require every layer in layers { layer.width == width }
-  claim covers(result, width)
+// One axis's bands for all the states. They come from the ranges on that axis, if it has any.
+fn shared_bands(
+  axis: Axis,
+  states: [Picture],
+  layers: [Picture],
+  border: Border?,
+  stretches: [Stretch],
+) -> List<Band> {
+  proved require can_stretch(stretches, states, layers, border)
+  proved require every art in states { art.has_size_of(states[0]) }
+  proved require every layer in layers { layer.has_size_of(states[0]) }
+  claim covers(result, states[0].size().length(axis)) and follows_ranges(result, stretches, axis)
   claim every art in states {
-    every band in result { is_true_to(band, columns_of(art)) }
+    every band in result { is_true_to(band, lines_of(art, axis)) }
   }
 
-  claim every layer in layers {
-    every row in layer.rows {
-      every x, pixel in row {
-        if pixel % 256 != 0 { is_fixed(result, x) }
-      }
-    }
+  claim every layer in layers { fixes_marks(result, layer, axis) }
+  claim if border is some(edges) {
+    has_fixed_ends(
+      result,
+      states[0].size().length(axis),
+      edges.ends(axis).first,
+      edges.ends(axis).last,
+    )
   }
 
-  claim if border is some(ends) { has_fixed_ends(result, width, ends.first, ends.last) }
+  size = states[0].size().length(axis)
+  if given_bands(stretches, axis, size) is some(given) {
+    proof stretch.ranges_are_plain(stretches, states, layers, border)
+    return given
+  }
 
-  lines = List.filled_by(width, x => states.map(art => art.column(x)))
-  marked = List.filled_by(width, x => layers.any(layer => layer.rows.any(row => is_mark(row[x]))))
-  bands.divide(lines, marked, border)
+  // Each line is taken from all the states together, so two are identical only if they are in each.
+  lines = List.filled_by(size, at => states.map(art => art.line(axis, at)))
+  marked = List.filled_by(size, at => layers.any(layer => layer.has_mark(axis, at)))
+  bands.divide(lines, marked, border.map(edges => edges.ends(axis)))
 }
 
-fn shared_rows(states: [Picture], layers: [Picture], height: Size, border: Ends?) -> List<Band> {
-  require every art in states { art.rows.size == height }
-  require every layer in layers { layer.rows.size == height }
-  claim covers(result, height)
-  claim every art in states {
-    every band in result { is_true_to(band, art.rows) }
-  }
-
-  claim every layer in layers {
-    every y, row in layer.rows {
-      every pixel in row {
-        if pixel % 256 != 0 { is_fixed(result, y) }
+spec fn fixes_marks(made: [Band], layer: Picture, axis: Axis) -> Bool {
+  every y, row in layer.rows {
+    every x, pixel in row {
+      if pixel % 256 != 0 {
+        is_fixed(made, if axis is :columns { x } else { y })
       }
     }
   }
-
-  claim if border is some(ends) { has_fixed_ends(result, height, ends.first, ends.last) }
-
-  lines = List.filled_by(height, y => states.map(art => copy art.rows[y]))
-  marked =
-    List.filled_by(height, y => layers.any(layer => layer.rows[y].any(pixel => is_mark(pixel))))
-  bands.divide(lines, marked, border)
 }
 
 // Keeps just the lines of `art` that these bands store.

@@ -1,6 +1,5 @@
 import ./bands { Kind }
 import ./models { model_bands_in }
-import ./picture { Axis }
 import ./sketches { all_words, sketch }
 
 test "a panel stores each stretched line and each motif once" {

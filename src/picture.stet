@@ -67,11 +67,30 @@ pub spec fn columns_of(image: Picture) -> [[Pixel]] {
   range_list(0, image.width).map(x => image.rows.map(row => row[x]))
 }
 
-pub fn Picture.column(self, x: Size) -> Line {
-  require x < @width
-  claim result == columns_of(self)[x]
+pub spec fn lines_of(image: Picture, axis: Axis) -> [[Pixel]] {
+  match axis {
+    :columns => columns_of(image)
+    :rows => image.rows
+  }
+}
 
-  @rows.map(row => row[x])
+pub fn Picture.line(self, axis: Axis, at: Size) -> Line {
+  require at < @size().length(axis)
+  claim result == lines_of(self, axis)[at]
+
+  match axis {
+    :columns => @rows.map(row => row[at])
+    :rows => copy @rows[at]
+  }
+}
+
+pub fn Picture.has_mark(self, axis: Axis, at: Size) -> Bool {
+  require at < @size().length(axis)
+
+  match axis {
+    :columns => @rows.any(row => is_mark(row[at]))
+    :rows => @rows[at].any(pixel => is_mark(pixel))
+  }
 }
 
 // Returns the picture that's made of the columns at `xs` and the rows at `ys`, in that order.

@@ -14,7 +14,7 @@ pub fn sketch(text: Str) -> Picture {
 
 pub fn sketch_columns(text: Str) -> List<Line> {
   image = sketch(text)
-  List.filled_by(image.width, x => image.column(x))
+  List.filled_by(image.width, x => image.line(:columns, x))
 }
 
 // Each character is a line, and a capital letter is a line that's pinned.

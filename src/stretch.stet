@@ -2,7 +2,7 @@
 import ./bands { Band, covers }
 import ./border { Border }
 import ./panel_format
-import ./picture { Axis, Dimensions, Picture, is_mark }
+import ./picture { Axis, Dimensions, Picture, is_mark, lines_of }
 
 // The columns or rows in start..end, which this line of a kit's list makes one stretched band.
 pub data Stretch { line: Size, axis: Axis, start: Size, end: Size } where start + 2 <= end
@@ -183,4 +183,21 @@ pub fn given_bands(stretches: [Stretch], axis: Axis, size: Size) -> List<Band>? 
 
 fn Stretch.band(self) -> Band {
   Band { kind: :stretched, start: @start, end: @end, stored: 1 }
+}
+
+// Columns that match in every row are identical, as rows that match are.
+pub proof fn ranges_are_plain(
+  stretches: [Stretch],
+  states: [Picture],
+  layers: [Picture],
+  border: Border?,
+) {
+  require can_stretch(stretches, states, layers, border)
+  claim every art in states {
+    every range in stretches {
+      lines = lines_of(art, range.axis)
+      range.end <= lines.size
+        and every at in range.start..range.end { lines[at] == lines[range.start] }
+    }
+  }
 }
