@@ -1,10 +1,10 @@
-// These tests run the real main, with the real C code, on a simulated machine.
 import file_details
 import server/scenarios {
-  CommandResult, check_all_or_nothing, check_concurrent, main_host, read_file, read_file_bytes,
-  run_command, write_file,
+  CommandResult, check_concurrent, main_host, read_file, read_file_bytes, run_command, write_file,
 }
-import ./main
+import ./machine {
+  expect_refusal, hover, normal, ok_list, saved, with_artwork, write_old_panel, write_png,
+}
 import ./old_module { OldModule }
 import ./picture { Dimensions }
 import ./picture_file
@@ -12,43 +12,6 @@ import ./png_chunks { Chunk, chunk, png_of, row_stream }
 import ./png_file
 import ./report
 import ./sketches { sketch }
-
-const plain_row = "|bbbbbbbbbbbbbbbb| "
-const normal = "<=======GG=======> {"|aaaaaaaaaaaaaaaa| ".repeat(6)} (----------------)"
-const hover = "<=======GG=======> |b*+bbbbbbbbbbbbb| {plain_row.repeat(5)} (----------------)"
-const gem = "........GG........ {".................. ".repeat(7)}"
-
-// The old writer's panel of a sketch.
-fn old_panel(text: Str, border: u32 = 0) -> List<u8> {
-  art = sketch(text)
-  OldModule.save(art.flat(), u32(art.width), u32(art.rows.size), border)
-}
-
-fn with_list(list: Str, scene: fn()) {
-  (normal_file, hover_file) = (old_panel(normal, 1), old_panel(hover, 1))
-  (gem_file, tick_file) = (old_panel(gem, 1), old_panel("ab cd"))
-  files: List<(Str, [u8])> = [
-    ("kit.txt", list),
-    ("normal.old", normal_file),
-    ("hover.old", hover_file),
-    ("gem.old", gem_file),
-    ("tick.old", tick_file),
-  ]
-  scenarios.run(main.main, autostart: false, files: files, scene)
-}
-
-fn saved(name: Str) -> List<u8> { read_file_bytes(name) else panic("{name} wasn't saved") }
-
-fn disk_changes() -> Int { main_host().edit_disk(disk => disk.changes_tried) }
-
-// The kit has to be refused without so much as trying to change the disk.
-fn expect_refusal(message: Str, command: Str = "kit kit.txt -o out") {
-  before = disk_changes()
-  expect run_command(command) == CommandResult { exit_code: 1, stderr: "panels: {message}\n" }
-  expect disk_changes() == before
-}
-
-const ok_list = "button ok\nstate normal normal.old\nstate hover hover.old\nornament gem.old\n"
 
 test "a button's states share their bands, so its gem doesn't jump" with scenarios {
   together = """
@@ -80,7 +43,7 @@ test "a button's states share their bands, so its gem doesn't jump" with scenari
       7           fixed
 
     """
-  with_list(ok_list, () => {
+  with_artwork(() => {
     expect run_command("kit kit.txt --out out") == CommandResult { stdout: together }
     for (name, art) in [("normal", normal), ("hover", hover)] {
       file = saved("out/ok.{name}.panel")
@@ -90,8 +53,8 @@ test "a button's states share their bands, so its gem doesn't jump" with scenari
     }
 
     expect_refusal(
-      "can't draw out/ok.normal.panel (minimum 9x4) at 8x8: that's below the panel's minimum size",
       "draw out/ok.normal.panel --width 8 -o small.png",
+      "can't draw out/ok.normal.panel (minimum 9x4) at 8x8: that's below the panel's minimum size",
     )
 
     expect run_command("pack out/ok.normal.panel --ornament gem.old -o alone.panel")
@@ -145,16 +108,16 @@ test "each button is packed in order, from paths beside the list" with scenarios
 
     """
   clear = "................ "
-  with_list("", () => {
+  with_artwork(() => {
     write_file("work/kit.txt", list)
-    write_file("work/art/rope on.old", old_panel("[ababababababababab] ".repeat(2)))
-    write_file("work/art/rope off.old", old_panel("[cdecdecdecdecdecde] ".repeat(2)))
-    write_file("work/art/card.old", old_panel("aaaaaaaaaaaaaaaa ".repeat(8), 1))
+    write_old_panel("work/art/rope on.old", "[ababababababababab] ".repeat(2))
+    write_old_panel("work/art/rope off.old", "[cdecdecdecdecdecde] ".repeat(2))
+    write_old_panel("work/art/card.old", "aaaaaaaaaaaaaaaa ".repeat(8), 1)
     for (name, row) in [("left", "......m........."), ("right", "..........m.....")] {
-      write_file("work/art/{name}.old", old_panel("{clear.repeat(4)}{row} {clear.repeat(3)}", 1))
+      write_old_panel("work/art/{name}.old", "{clear.repeat(4)}{row} {clear.repeat(3)}", 1)
     }
 
-    write_file("work/art/tick.old", old_panel("ab cd"))
+    write_old_panel("work/art/tick.old", "ab cd")
     expect run_command("kit work/kit.txt -o ship/v1") == CommandResult { stdout: expected }
     expect read_file("ship/v1/sizes.csv") == sizes
     expect picture_file.decode(saved("ship/v1/rope.off.panel")).rows[1]
@@ -179,11 +142,14 @@ test "an icon that runs down a button's states isn't tiled" with scenarios {
     """
   (side, bar) = ("... ".repeat(14), "XXX ".repeat(4))
   art = "### {side}{bar}{"... ".repeat(6)}{bar}{side}###"
-  with_list("button pause\nstate normal normal.panel\nstate hover hover.panel\nborder 1\n", () => {
-    write_file("normal.panel", old_panel(art, 1))
-    write_file("hover.panel", old_panel(art.replace("X", "Y"), 1))
-    expect run_command("kit kit.txt -o ship") == CommandResult { stdout: expected }
-  })
+  with_artwork(
+    "button pause\nstate normal normal.panel\nstate hover hover.panel\nborder 1\n",
+    () => {
+      write_old_panel("normal.panel", art, 1)
+      write_old_panel("hover.panel", art.replace("X", "Y"), 1)
+      expect run_command("kit kit.txt -o ship") == CommandResult { stdout: expected }
+    },
+  )
 }
 
 test "a lone state gives the same bytes and report as pack" with scenarios {
@@ -193,8 +159,8 @@ test "a lone state gives the same bytes and report as pack" with scenarios {
     ("ornament ../gem.old\nborder 2 2 2 2", "--ornament gem.old --border 2"),
   )
 
-  with_list("", () => {
-    write_file("hover.png", png_file.encode(sketch(hover)))
+  with_artwork(() => {
+    write_png("hover.png", hover)
     write_file("work/kit.txt", "button ok\nstate on /here/hover.png\n{lines}")
     alone = run_command("pack hover.png {options} -o alone").stdout
     expect run_command("kit work/kit.txt -o out") == CommandResult { stdout: "ok: on\n{alone}" }
@@ -203,7 +169,7 @@ test "a lone state gives the same bytes and report as pack" with scenarios {
 }
 
 test "a kit replaces files of its own names, and leaves others alone" with scenarios {
-  with_list(ok_list, () => {
+  with_artwork(() => {
     for name in ["ok.hover.panel", "ok.pressed.panel"] { write_file("out/{name}", "old") }
     expect run_command("kit kit.txt -o out").exit_code == 0
     expect picture_file.decode(saved("out/ok.hover.panel")) == sketch(hover)
@@ -224,12 +190,12 @@ test "a kit may read a picture from its own folder" with scenarios {
 
     """
   rigid = "the panel has no band that can grow in that direction"
-  with_list("button bar\nstate on ship/old.panel\n", () => {
-    write_file("ship/old.panel", old_panel("<aaaaaa> (bbbbbb)"))
+  with_artwork("button bar\nstate on ship/old.panel\n", () => {
+    write_old_panel("ship/old.panel", "<aaaaaa> (bbbbbb)")
     expect run_command("kit kit.txt -o ship") == CommandResult { stdout: expected }
     expect_refusal(
-      "can't draw ship/bar.on.panel (minimum 3x2) at 8x3: {rigid}",
       "draw ship/bar.on.panel --height 3 -o tall.png",
+      "can't draw ship/bar.on.panel (minimum 3x2) at 8x3: {rigid}",
     )
   })
 }
@@ -258,13 +224,13 @@ test "however late its fault, a refused kit prints nothing and changes nothing" 
     ("ornament gem.old", "line 4: the button cancel has no state"),
   )
 
-  with_list("button ok\nstate normal normal.old\n\nbutton cancel\n{lines}\n", () => {
+  with_artwork("button ok\nstate normal normal.old\n\nbutton cancel\n{lines}\n", () => {
     write_file("cut.old", "PANL")
-    write_file("wide.png", png_file.encode(sketch("a".repeat(65_536))))
-    expect_refusal(message)
+    write_png("wide.png", "a".repeat(65_536))
+    expect_refusal("kit kit.txt -o out", message)
     expect_refusal(
-      "\"out/ok.normal.panel\": no such file or folder",
       "draw out/ok.normal.panel -o ok.png",
+      "\"out/ok.normal.panel\": no such file or folder",
     )
   })
 }
@@ -281,21 +247,21 @@ test "a PNG whose checksum is wrong or cut short is refused, in any later chunks
     (damaged.map(byte => chunk("IDAT", [byte])), "IDAT: incorrect data check"),
   )
 
-  with_list("button a\nstate on bad.png", () => {
+  with_artwork("button a\nstate on bad.png", () => {
     write_file("bad.png", png_of(:rgb, 1, chunks))
-    write_file("dot.old", old_panel("a"))
-    expect_refusal("bad.png: {reason}", "pack bad.png -o out")
-    expect_refusal("bad.png: {reason}", "pack dot.old --ornament bad.png -o out")
-    expect_refusal("line 2: can't read bad.png: {reason}")
+    write_old_panel("dot.old", "a")
+    expect_refusal("pack bad.png -o out", "bad.png: {reason}")
+    expect_refusal("pack dot.old --ornament bad.png -o out", "bad.png: {reason}")
+    expect_refusal("kit kit.txt -o out", "line 2: can't read bad.png: {reason}")
     write_file("kit.txt", "button a\nstate on dot.old\nornament bad.png")
-    expect_refusal("line 3: can't read bad.png: {reason}")
+    expect_refusal("kit kit.txt -o out", "line 3: can't read bad.png: {reason}")
   })
 }
 
 test "a list that's unreadable, or has no button, is refused" with scenarios {
-  with_list("# Nothing yet\n", () => {
-    expect_refusal("the list has no button")
-    expect_refusal("\"x\": no such file or folder", "kit x -o out")
+  with_artwork("# Nothing yet\n", () => {
+    expect_refusal("kit kit.txt -o out", "the list has no button")
+    expect_refusal("kit x -o out", "\"x\": no such file or folder")
   })
 }
 
@@ -304,34 +270,35 @@ test "if the last state fails its check, nothing is saved" with scenarios {
   png = png_file.encode(tick)
   for _ in 0..8 { OldModule.draw_pixels.answer_next(tick.flat()) }
   OldModule.draw_pixels.answer_next(List.filled(4, u32(0)))
-  with_list("button a\nstate on t.png\nbutton b\nstate on t.png\nstate off t.png", () => {
+  with_artwork("button a\nstate on t.png\nbutton b\nstate on t.png\nstate off t.png", () => {
     write_file("t.png", png)
     expect_refusal(
-      "line 5: the panel failed its check, and nothing was saved: the old module draws it wrongly at 2x2"
+      "kit kit.txt -o out",
+      "line 5: the panel failed its check, and nothing was saved: the old module draws it wrongly at 2x2",
     )
   })
 }
 
 test "an output that's the list or any of its pictures is refused" with scenarios {
   list = "button ok\nstate normal normal.old\nbutton cancel\n"
-  with_list("", () => {
-    write_file("out/ok.normal.panel", old_panel(hover, 1))
+  with_artwork(() => {
+    write_old_panel("out/ok.normal.panel", hover, 1)
     for (line, lines) in [(4, "state normal"), (5, "state on hover.old\nornament")] {
       for path in ["out/ok.normal.panel", "/here/out/../out/ok.normal.panel"] {
         write_file("kit.txt", "{list}{lines} {path}\n")
-        expect_refusal("line {line}: --out would overwrite {path}")
+        expect_refusal("kit kit.txt -o out", "line {line}: --out would overwrite {path}")
       }
     }
 
-    write_file("out/sizes.csv", old_panel(hover, 1))
+    write_old_panel("out/sizes.csv", hover, 1)
     write_file("kit.txt", "button a\nstate on out/sizes.csv")
-    expect_refusal("line 2: --out would overwrite out/sizes.csv")
+    expect_refusal("kit kit.txt -o out", "line 2: --out would overwrite out/sizes.csv")
 
     write_file("kit.txt", ok_list)
-    expect_refusal("--out would overwrite the list", "kit kit.txt -o kit.txt")
+    expect_refusal("kit kit.txt -o kit.txt", "--out would overwrite the list")
     for name in ["ok.hover.panel", "sizes.csv"] {
       write_file(name, ok_list)
-      expect_refusal("--out would overwrite the list", "kit {name} -o .")
+      expect_refusal("kit {name} -o .", "--out would overwrite the list")
     }
   })
 }
@@ -344,8 +311,8 @@ test "sizes.csv gives the sizes that the old module draws, and the ways it grows
     ("abc def", "3,2,3,2,neither"),
   )
 
-  with_list("button a\nstate on art", () => {
-    write_file("art", old_panel(art))
+  with_artwork("button a\nstate on art", () => {
+    write_old_panel("art", art)
     expect run_command("kit kit.txt -o out").exit_code == 0
     expect read_file("out/sizes.csv") == "{report.sizes_header}a.on.panel,{line}\n"
 
@@ -361,7 +328,7 @@ test "sizes.csv gives the sizes that the old module draws, and the ways it grows
 test "a save that fails stops the kit, and names its file" with scenarios {
   names = ["ok.normal.panel", "ok.hover.panel", "sizes.csv"]
   blocked = each(0..3)
-  with_list(ok_list, () => {
+  with_artwork(() => {
     write_file("out/{names[blocked]}/inside", "")
     expect run_command("kit kit.txt -o out")
       == CommandResult { exit_code: 1, stderr: "panels: \"out/{names[blocked]}\": it's a folder\n" }
@@ -373,7 +340,7 @@ test "a save that fails stops the kit, and names its file" with scenarios {
 
 test "whatever fails, each file is old or new, and a new sizes.csv has new panels" with scenarios {
   names = ["ok.normal.panel", "ok.hover.panel", "sizes.csv"]
-  with_list(ok_list, () => {
+  with_artwork(() => {
     expect run_command("kit kit.txt -o right").exit_code == 0
     for name in names { write_file("out/{name}", "old") }
 
@@ -388,11 +355,11 @@ test "whatever fails, each file is old or new, and a new sizes.csv has new panel
 }
 
 test "two runs of one kit can share a folder" with scenarios {
-  with_list(ok_list, () => check_concurrent("kit kit.txt -o out", "kit kit.txt -o out"))
+  with_artwork(() => check_concurrent("kit kit.txt -o out", "kit kit.txt -o out"))
 }
 
 test "two kits with different borders leave one kit's states, and not a mix" with scenarios {
-  with_list(ok_list, () => {
+  with_artwork(() => {
     write_file("wide.txt", "{ok_list}border 3\n")
     check_concurrent("kit kit.txt -o out", "kit wide.txt -o out")
   })
@@ -400,7 +367,7 @@ test "two kits with different borders leave one kit's states, and not a mix" wit
 
 test "kits take turns by any name for their folder, whether or not it's there yet" with scenarios {
   (name, is_there) = each(("link", true), ("/here/out/../out/", true), ("./out/.", false))
-  with_list(ok_list, () => {
+  with_artwork(() => {
     write_file("wide.txt", "{ok_list}border 3\n")
     if is_there { write_file("out/notes", "mine") }
     main_host().run_function(() => file_details.make_symlink("out", "link"))
@@ -419,27 +386,27 @@ test "a kit that reads from its own folder sees all of another's saves, or none"
 
   commands = ["kit kit.txt -o out", "kit again.txt -o {name}"]
   first = each(0, 1)
-  with_list(ok_list, () => {
+  with_artwork(() => {
     write_file("again.txt", list)
-    for state in ["normal", "hover"] { write_file("out/ok.{state}.panel", old_panel("aa bb")) }
+    for state in ["normal", "hover"] { write_old_panel("out/ok.{state}.panel", "aa bb") }
     main_host().run_function(() => file_details.make_symlink("out", "link"))
     check_concurrent(commands[first], commands[1 - first])
   })
 }
 
 test "a kit never overwrites its input, though another makes the folder meanwhile" with scenarios {
-  with_list(ok_list, () => {
+  with_artwork(() => {
     write_file("again.txt", "button ok\nstate hover out/ok.hover.panel\nborder 3")
     expect_refusal(
-      "line 2: \"./out/ok.hover.panel\": no such file or folder",
       "kit again.txt -o out",
+      "line 2: \"./out/ok.hover.panel\": no such file or folder",
     )
     check_concurrent("kit again.txt -o out", "kit kit.txt -o out")
   })
 }
 
 test "however a kit ends, the next one saves its files, and no others are left" with scenarios {
-  with_list(ok_list, () => {
+  with_artwork(() => {
     write_file("wide.txt", "{ok_list}border 3\n")
     expect run_command("kit wide.txt -o right").exit_code == 0
     _ = simulate(() => run_command("kit kit.txt -o out"))
@@ -467,8 +434,8 @@ fn with_ranges(list: Str, scene: fn()) {
     ("bar", "ooaaaaaaoo ".repeat(3)),
   ]
 
-  with_list(list, () => {
-    for (name, art) in pictures { write_file("{name}.panel", old_panel(art, 1)) }
+  with_artwork(list, () => {
+    for (name, art) in pictures { write_old_panel("{name}.panel", art, 1) }
     scene()
   })
 }
@@ -598,7 +565,7 @@ test "a wrong range refuses the kit, by its line" with scenarios {
     ("{gem_list}stretch rows 5-6", "line 5: {detail}"),
   )
 
-  with_ranges(list, () => expect_refusal(message))
+  with_ranges(list, () => expect_refusal("kit kit.txt -o out", message))
 }
 
 test "of the ranges that hold ornament or detail, the first in the list is named" with scenarios {
@@ -612,10 +579,10 @@ test "of the ranges that hold ornament or detail, the first in the list is named
 
   (top, bottom) = (".oooooggooooo.", ".oooooooooooo.")
   (plain, clear) = ("obbbbbbbbbbbbo ", ".............. ")
-  with_list("{ok_list}stretch columns {first}\nstretch columns 2-4\n", () => {
-    write_file("normal.old", old_panel("{top} {"oaaaaaaaaaaaao ".repeat(4)}{bottom}", 1))
-    write_file("hover.old", old_panel("{top} {plain}obbbbbbbbb*bbo {plain.repeat(2)}{bottom}", 1))
-    write_file("gem.old", old_panel("{clear.repeat(3)}...m.......... {clear.repeat(2)}", 1))
-    expect_refusal(message)
+  with_artwork("{ok_list}stretch columns {first}\nstretch columns 2-4\n", () => {
+    write_old_panel("normal.old", "{top} {"oaaaaaaaaaaaao ".repeat(4)}{bottom}", 1)
+    write_old_panel("hover.old", "{top} {plain}obbbbbbbbb*bbo {plain.repeat(2)}{bottom}", 1)
+    write_old_panel("gem.old", "{clear.repeat(3)}...m.......... {clear.repeat(2)}", 1)
+    expect_refusal("kit kit.txt -o out", message)
   })
 }

@@ -1,36 +1,16 @@
-// These tests run the real main, with the real C code, on a simulated machine.
 import file_details
 import server/scenarios {
   CommandResult, check_all_or_nothing, check_concurrent, main_host, read_file_bytes, run_command,
   write_file,
 }
+import ./machine { dashed, expect_refusal, saved, with_artwork, write_old_panel, write_png }
 import ./old_module { OldModule }
+import ./old_writer { old_panel }
 import ./panel { Panel }
 import ./panel_file
 import ./picture { Dimensions }
 import ./png_file
 import ./sketches { sketch }
-
-const button = "a-=-=-=b |xxxxxx| |xxxxxx| c------d"
-
-fn with_tool(scene: fn()) {
-  art = png_file.encode(sketch(button))
-  marks = png_file.encode(sketch("........ ......#. ........ ........"))
-  dot = png_file.encode(sketch("a"))
-  files: List<(Str, [u8])> = [
-    ("art.png", art),
-    ("marks.png", marks),
-    ("dot.png", dot),
-    ("notes", "hello"),
-  ]
-  scenarios.run(main, autostart: false, files: files, scene)
-}
-
-fn refusal(message: Str) -> CommandResult {
-  CommandResult { exit_code: 1, stderr: "panels: {message}\n" }
-}
-
-fn saved(name: Str) -> List<u8> { read_file_bytes(name) else panic("{name} wasn't saved") }
 
 test "pack saves a panel, and reports its bands and minimum size" with scenarios {
   expected = """
@@ -45,9 +25,9 @@ test "pack saves a panel, and reports its bands and minimum size" with scenarios
       3           fixed
 
     """
-  with_tool(() => {
+  with_artwork(() => {
     expect run_command("pack art.png -o out") == CommandResult { stdout: expected }
-    expect old_module.draw(saved("out"), sketch(button).size()) == sketch(button)
+    expect old_module.draw(saved("out"), sketch(dashed).size()) == sketch(dashed)
   })
 }
 
@@ -62,22 +42,22 @@ test "pack keeps ornament fixed, and says if that leaves nothing to resize" with
       0-3         fixed
 
     """
-  with_tool(() => {
+  with_artwork(() => {
     expect run_command("pack art.png --ornament marks.png -o out")
       == CommandResult { stdout: expected }
   })
 }
 
 test "pack keeps a border fixed" with scenarios {
-  with_tool(() => {
+  with_artwork(() => {
     expect run_command("pack art.png --border 2 -o out").stdout.contains("2-5         repeated")
   })
 }
 
 test "the saved panel keeps both the ornament and the border when it's drawn wider" with scenarios {
-  with_tool(() => {
-    write_file("strip.png", png_file.encode(sketch("[[[[aaGGbb]]]]")))
-    write_file("gem.png", png_file.encode(sketch("......##......")))
+  with_artwork(() => {
+    write_png("strip.png", "[[[[aaGGbb]]]]")
+    write_png("gem.png", "......##......")
     expect run_command("pack strip.png --ornament gem.png --border 4 -o out").exit_code == 0
     expect old_module.draw(saved("out"), Dimensions { width: 20, height: 1 })
       == sketch("[[[[aaaaaGGbbbbb]]]]")
@@ -87,7 +67,7 @@ test "the saved panel keeps both the ornament and the border when it's drawn wid
 // Packs a row of artwork as out.panel, and expects this report of its sizes and its columns.
 fn expect_row_report(row: Str, options: Str, sizes_and_columns: Str) {
   rows = "rows (nothing stretches or repeats, so the height can't change)\n  0           fixed"
-  write_file("art.panel", OldModule.save(sketch(row).flat(), u32(row.size), 1, 0))
+  write_old_panel("art.panel", row)
   expect run_command("pack art.panel -o out.panel {options}")
     == CommandResult { stdout: "{sizes_and_columns}\n{rows}\n" }
 }
@@ -104,7 +84,7 @@ test "a pause icon stays whole, since each plain side saves more than its motif"
       29-42       stretched
       43          fixed
     """
-  with_tool(() => {
+  with_artwork(() => {
     expect_row_report(pause, "", expected)
     expect run_command("draw out.panel --width 18 -o small.png") == CommandResult {}
     expect png_file.decode(saved("small.png")) == sketch("#.XXXX......XXXX.#")
@@ -137,7 +117,7 @@ test "a motif competes with the whole copies that it has left" with scenarios {
       13          fixed
       14-17       stretched
     """
-  with_tool(() => {
+  with_artwork(() => {
     expect_row_report("aaaaaaccaccacccccccc", "--border 0", trimmed)
     expect_row_report("bbbbbbbbcbbbbbcbbbb", "--border 0", beaten)
     expect_row_report("bbbbbbbcbbbbbcbbbb", "--border 0", tied)
@@ -159,16 +139,16 @@ test "symmetric artwork grows on both sides of its gem, or on neither" with scen
     columns (nothing stretches or repeats, so the width can't change)
       0-44        fixed
     """
-  with_tool(() => {
+  with_artwork(() => {
     expect_row_report("#..==..==..abcdefg*gfedcba..==..==..#", "", both)
     expect_row_report("#..==..==..abcdefghijk*kjihgfedcba..==..==..#", "", neither)
   })
 }
 
 test "pack takes panels as artwork and as ornament, whatever their names" with scenarios {
-  with_tool(() => {
+  with_artwork(() => {
     for name in ["art.png", "marks.png"] {
-      write_file("old-{name}", OldModule.save(png_file.decode(saved(name)).flat(), 8, 4, 1))
+      write_file("old-{name}", old_panel(png_file.decode(saved(name)), 1))
     }
 
     from_pngs = run_command("pack art.png --ornament marks.png -o out")
@@ -178,14 +158,18 @@ test "pack takes panels as artwork and as ornament, whatever their names" with s
 }
 
 test "pack refuses bad input, and saves nothing" with scenarios {
-  with_tool(() => {
-    expect run_command("pack x -o out") == refusal("\"x\": no such file or folder")
-    expect run_command("pack notes -o out") == refusal("notes: it isn't a PNG file")
-    expect run_command("pack art.png --ornament dot.png -o out")
-      == refusal("the ornament layer is 1x1, but the artwork is 8x4")
-    expect run_command("pack art.png -o ./art.png") == refusal("--out would overwrite art.png")
-    expect run_command("pack art.png --ornament marks.png -o marks.png")
-      == refusal("--out would overwrite marks.png")
+  with_artwork(() => {
+    expect_refusal("pack x -o out", "\"x\": no such file or folder")
+    expect_refusal("pack notes -o out", "notes: it isn't a PNG file")
+    expect_refusal(
+      "pack art.png --ornament dot.png -o out",
+      "the ornament layer is 1x1, but the artwork is 8x4",
+    )
+    expect_refusal("pack art.png -o ./art.png", "--out would overwrite art.png")
+    expect_refusal(
+      "pack art.png --ornament marks.png -o marks.png",
+      "--out would overwrite marks.png",
+    )
     expect run_command("pack art.png --border -1 -o out").exit_code == 2
     expect read_file_bytes("out") is none
   })
@@ -210,31 +194,35 @@ test "a panel is packed with a layer and a border, unless the layer is at fault"
     + "[[xxxxxxxxxxxxxxxxxx]] ".repeat(5)
     + "[[------------------]] ".repeat(2)
   layer = "..........mm.......... ".repeat(2) + "...................... ".repeat(7)
-  with_tool(() => {
-    write_file("art.panel", OldModule.save(sketch(art).flat(), 22, 9, 1))
-    write_file("gem.panel", OldModule.save(sketch(layer).flat(), 22, 9, 1))
-    write_file("tick.panel", OldModule.save(sketch("ab cd").flat(), 2, 2, 0))
+  with_artwork(() => {
+    write_old_panel("art.panel", art, 1)
+    write_old_panel("gem.panel", layer, 1)
+    write_old_panel("tick.panel", "ab cd")
     expect run_command("pack art.panel --ornament gem.panel --border 2 -o out.panel")
       == CommandResult { stdout: expected }
-    expect run_command("pack art.panel --ornament gem.panel -o ./gem.panel")
-      == refusal("--out would overwrite gem.panel")
-    expect run_command("pack art.panel --ornament tick.panel -o out.panel")
-      == refusal("the ornament layer is 2x2, but the artwork is 22x9")
+    expect_refusal(
+      "pack art.panel --ornament gem.panel -o ./gem.panel",
+      "--out would overwrite gem.panel",
+    )
+    expect_refusal(
+      "pack art.panel --ornament tick.panel -o out.panel",
+      "the ornament layer is 2x2, but the artwork is 22x9",
+    )
   })
 }
 
 test "an input's path is blamed before the output's, and that before its contents" with scenarios {
   command = each("pack", "draw")
   invalid = "the path or the operation is invalid"
-  with_tool(() => {
+  with_artwork(() => {
     main_host().run_function(() => {
       file_details.make_symlink("in", "in")
       file_details.make_symlink("out", "out")
     })
 
-    expect run_command("{command} x -o out") == refusal("\"x\": no such file or folder")
-    expect run_command("{command} in -o out") == refusal("\"in\": {invalid}")
-    expect run_command("{command} notes -o out") == refusal("\"out\": {invalid}")
+    expect_refusal("{command} x -o out", "\"x\": no such file or folder")
+    expect_refusal("{command} in -o out", "\"in\": {invalid}")
+    expect_refusal("{command} notes -o out", "\"out\": {invalid}")
   })
 }
 
@@ -246,9 +234,9 @@ test "an option that's given twice is refused, so that neither value is lost" wi
     ("--width", "draw panel --width 9 --width 11 -o out"),
   )
 
-  with_tool(() => {
-    write_file("blank.png", png_file.encode(sketch("........ ".repeat(4))))
-    write_file("panel", panel_file.encode(Panel(sketch(button), none, none)))
+  with_artwork(() => {
+    write_png("blank.png", "........ ".repeat(4))
+    write_file("panel", panel_file.encode(Panel(sketch(dashed), none, none)))
     expect run_command(command)
       == CommandResult { exit_code: 2, stderr: "panels: {option} was given twice (see --help)\n" }
     expect read_file_bytes("out") is none
@@ -257,47 +245,49 @@ test "an option that's given twice is refused, so that neither value is lost" wi
 
 test "a panel that the old module draws wrongly isn't saved" with scenarios {
   OldModule.draw_pixels.answer_next(List.filled(32, u32(0)))
-  with_tool(() => {
-    expect run_command("pack art.png -o out") == refusal(
-      "the panel failed its check, and wasn't saved: the old module draws it wrongly at 8x4"
+  with_artwork(() => {
+    expect_refusal(
+      "pack art.png -o out",
+      "the panel failed its check, and wasn't saved: the old module draws it wrongly at 8x4",
     )
     expect read_file_bytes("out") is none
   })
 }
 
 test "whatever fails, the output is the old file or the new one" with scenarios {
-  with_tool(() => check_all_or_nothing("pack art.png -o notes"))
+  with_artwork(() => check_all_or_nothing("pack art.png -o notes"))
 }
 
 test "whatever fails, draw's output is the old file or the new one" with scenarios {
-  with_tool(() => {
-    write_file("panel", panel_file.encode(Panel(sketch(button), none, none)))
+  with_artwork(() => {
+    write_file("panel", panel_file.encode(Panel(sketch(dashed), none, none)))
     check_all_or_nothing("draw panel -o notes")
   })
 }
 
 test "two runs with one output act as if one ran after the other" with scenarios {
-  with_tool(() => check_concurrent("pack art.png -o out", "pack dot.png -o out"))
+  with_artwork(() => check_concurrent("pack art.png -o out", "pack dot.png -o out"))
 }
 
 test "draw shows a panel at its original size, or at another" with scenarios {
-  with_tool(() => {
+  with_artwork(() => {
     expect run_command("pack art.png -o panel").exit_code == 0
     expect run_command("draw panel -o out") == CommandResult {}
-    expect png_file.decode(saved("out")) == sketch(button)
+    expect png_file.decode(saved("out")) == sketch(dashed)
     expect run_command("draw panel --width 11 --height 3 -o out") == CommandResult {}
     expect png_file.decode(saved("out")) == sketch("a-=-=-=-=-b |xxxxxxxxx| c---------d")
   })
 }
 
 test "draw refuses bad input, and saves nothing" with scenarios {
-  with_tool(() => {
+  with_artwork(() => {
     expect run_command("pack art.png -o panel").exit_code == 0
-    expect run_command("draw panel --width 3 -o out")
-      == refusal("can't draw panel (minimum 4x3) at 3x4: that's below the panel's minimum size")
-    expect run_command("draw notes -o out")
-      == refusal("notes: it isn't a panel file, or it's damaged")
-    expect run_command("draw panel -o panel") == refusal("--out would overwrite panel")
+    expect_refusal(
+      "draw panel --width 3 -o out",
+      "can't draw panel (minimum 4x3) at 3x4: that's below the panel's minimum size",
+    )
+    expect_refusal("draw notes -o out", "notes: it isn't a panel file, or it's damaged")
+    expect_refusal("draw panel -o panel", "--out would overwrite panel")
     expect run_command("draw panel --height 0 -o out").exit_code == 2
     expect read_file_bytes("out") is none
   })

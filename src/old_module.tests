@@ -1,9 +1,6 @@
 // These tests call the real C code.
+import ./old_writer { old_panel }
 import ./sketches { sketch, sketch_line }
-
-fn save_with_border(art: Picture, border: u32) -> List<u8> {
-  OldModule.save(art.flat(), u32(art.width), u32(art.rows.size), border)
-}
 
 fn draw_at(file: [u8], width: Size, height: Size) -> Picture {
   draw(file, Dimensions { width, height })
@@ -31,13 +28,13 @@ fn strip(bands: [(u8, u16, u16)], pixels: Str) -> List<u8> {
 
 test "the old writer keeps equal borders, and smears whatever is between them" {
   art = sketch("a-*b |xy| c--d")
-  file = save_with_border(art, 1)
+  file = old_panel(art, 1)
   expect draw_at(file, 4, 3) == art
   expect draw_at(file, 6, 4) == sketch("a--**b |xxyy| |xxyy| c----d")
   expect OldModule.measure(file).original == art.size()
   expect OldModule.measure(file).minimum == Dimensions { width: 3, height: 3 }
-  expect draw_at(save_with_border(sketch("ab"), 0), 4, 2) == sketch("aabb aabb")
-  expect save_with_border(art, 2) fails glue.LibraryError { .. }
+  expect draw_at(old_panel(sketch("ab"), 0), 4, 2) == sketch("aabb aabb")
+  expect old_panel(art, 2) fails glue.LibraryError { .. }
 }
 
 test "a repeated band is tiled, and its last copy is cut short" {

@@ -1,4 +1,5 @@
 import glue
+import ./old_writer { old_panel }
 import ./panel { Panel }
 import ./panel_file
 import ./picture { Pixel }
@@ -9,12 +10,13 @@ const button = "a-=-=-=b |xxxxxx| |xx..xx| |xx..xx| c------d"
 test "a PNG, the old writer's panel and a compact panel all give the same artwork" {
   art = sketch(button)
   expect decode(png_file.encode(art)) == art
-  expect decode(OldModule.save(art.flat(), 8, 5, each(0, 1, 2))) == art
+  expect decode(old_panel(art, each(0, 1, 2))) == art
   expect decode(panel_file.encode(Panel(art, none, none))) == art
 }
 
 test "a panel keeps the hidden colors of its transparent pixels" (pixels: [Pixel; 6]) {
-  expect decode(OldModule.save(pixels, 3, 2, 0)).flat() == pixels[..]
+  art = Picture { width: 3, rows: [copy pixels[..3], copy pixels[3..]] }
+  expect decode(old_panel(art)).flat() == pixels[..]
 }
 
 test "a panel that's cut short is refused" {

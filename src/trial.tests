@@ -1,3 +1,4 @@
+import ./old_writer { old_panel }
 import ./picture { Axis }
 import ./sketches { sketch }
 import ./stretch { Stretch }
@@ -119,14 +120,14 @@ test "a file whose sizes are right, but that stretches the ornament, doesn't pas
 
 test "the old writer's file doesn't pass, though it's right at its original size" {
   art = sketch(framed)
-  file = OldModule.save(art.flat(), 10, 6, 2)
+  file = old_panel(art, 2)
   expect old_module.draw(file, art.size()) == art
   expect verify(file, Panel(art, none, 2), art) fails Mismatch.wrong_sizes(_)
 }
 
 test "where the old writer was right, a smaller file draws the same at every size" {
   art = sketch("a-----b |xxxxx| |xxxxx| |xxxxx| c_____d")
-  (before, after) = (OldModule.save(art.flat(), 7, 5, 1), panel_file.encode(Panel(art, none, none)))
+  (before, after) = (old_panel(art, 1), panel_file.encode(Panel(art, none, none)))
   expect after.size < before.size
 
   size = Dimensions { width: each(3..12), height: each(3..8) }
