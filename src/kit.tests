@@ -418,34 +418,19 @@ test "however a kit ends, the next one saves its files, and no others are left" 
   })
 }
 
-// A gem sits on the top edge, and the hovered state has a glint below it, to the left.
-const top_edge = ".oooooooggooooooo."
-const bottom_edge = ".oooooooooooooooo."
-const gem_normal = "{top_edge} oaaaaaaaggaaaaaaao {"oaaaaaaaaaaaaaaaao ".repeat(4)} {bottom_edge}"
-const gem_hover = "{top_edge} owvwvbbbggbbbbbbbo {"obbbbbbbbbbbbbbbbo ".repeat(4)} {bottom_edge}"
-
-fn with_ranges(list: Str, scene: fn()) {
-  pictures: List<(Str, Text)> = [
-    ("ok", gem_normal),
-    ("hover", gem_hover),
-    ("gem", "........mm........ ".repeat(2) + ".................. ".repeat(5)),
-    ("dash", "oxyxyxyxyo {"oaaaaaaaao ".repeat(6)} oxyxyxyxyo"),
-    ("flat", "aaaaaaaaaaaaaaaa ".repeat(4)),
-    ("bar", "ooaaaaaaoo ".repeat(3)),
-  ]
-
+fn with_strips(list: Str, scene: fn()) {
   with_artwork(list, () => {
-    for (name, art) in pictures { write_old_panel("{name}.panel", art, 1) }
+    write_old_panel("dash.panel", "oxyxyxyxyo {"oaaaaaaaao ".repeat(6)} oxyxyxyxyo", 1)
+    write_old_panel("flat.panel", "aaaaaaaaaaaaaaaa ".repeat(4), 1)
+    write_old_panel("bar.panel", "ooaaaaaaoo ".repeat(3), 1)
     scene()
   })
 }
 
-const gem_list = "button ok\nstate normal ok.panel\nstate hover hover.panel\nornament gem.panel\n"
-
 test "equal ranges keep a gem in the middle, and a glint isn't tiled" with scenarios {
   expected = """
     ok: normal, hover
-    original size 18x7, minimum size 14x4, 272 bytes
+    original size 18x8, minimum size 14x4, 272 bytes
     columns
       0-4         fixed
       5-7         stretched
@@ -454,17 +439,23 @@ test "equal ranges keep a gem in the middle, and a glint isn't tiled" with scena
       13-17       fixed
     rows
       0-1         fixed
-      2-5         stretched
-      6           fixed
+      2-6         stretched
+      7           fixed
 
     """
-  with_ranges("{gem_list}stretch columns 5-7\nstretch columns 10-12\n", () => {
+  with_artwork(() => {
+    // With no ranges, a glint that repeats is taken for a motif.
+    write_old_panel("hover.old", hover.replace("b*+b", "*+*+"), 1)
+    expect run_command("kit kit.txt --out ship").stdout.contains("1-4         repeated every 2")
+
+    write_file("kit.txt", "{ok_list}stretch columns 5-7\nstretch columns 10-12\n")
     expect run_command("kit kit.txt --out ship") == CommandResult { stdout: expected }
     expect read_file("ship/sizes.csv")
-      == "{report.sizes_header}ok.normal.panel,18,7,14,4,both\nok.hover.panel,18,7,14,4,both\n"
+      == "{report.sizes_header}ok.normal.panel,18,8,14,4,both\nok.hover.panel,18,8,14,4,both\n"
 
-    wide = old_module.draw(saved("ship/ok.hover.panel"), Dimensions { width: 30, height: 7 })
-    expect wide.rows[1] == sketch("owvwvbbbbbbbbbggbbbbbbbbbbbbbo").rows[0]
+    wide = old_module.draw(saved("ship/ok.hover.panel"), Dimensions { width: 30, height: 8 })
+    expect wide.rows[..2]
+      == sketch("<=============GG=============> |*+*+bbbbbbbbbbbbbbbbbbbbbbbb|").rows
   })
 }
 
@@ -494,7 +485,7 @@ test "a range changes neither the other axis nor another button" with scenarios 
       7           fixed
 
     """
-  with_ranges(list, () => {
+  with_strips(list, () => {
     expect run_command("kit kit.txt --out ship") == CommandResult { stdout: expected }
     expect run_command("pack dash.panel -o alone").exit_code == 0
     expect saved("ship/found.normal.panel") == saved("alone")
@@ -517,7 +508,7 @@ test "ranges may come in any order, touch, and lie in the outer quarter" with sc
       2-3         fixed
 
     """
-  with_ranges(list, () => {
+  with_strips(list, () => {
     expect run_command("kit kit.txt --out ship") == CommandResult { stdout: expected }
   })
 }
@@ -535,14 +526,16 @@ test "a range may fill the room between the borders" with scenarios {
       0-2         stretched
 
     """
-  with_ranges(list, () => {
+  with_strips(list, () => {
     expect run_command("kit kit.txt --out ship") == CommandResult { stdout: expected }
   })
 }
 
+const has_detail =
+  "the range's columns or rows aren't identical in every state, so it can't stretch"
+
 test "a wrong range refuses the kit, by its line" with scenarios {
   flat = "button flat\nstate normal flat.panel\n"
-  detail = "the range's columns or rows aren't identical in every state, so it can't stretch"
   (list, message): (Text, Text) = each(
     (
       "{flat}stretch columns 8-11\nstretch rows 1-2\nstretch columns 4-8\n",
@@ -560,29 +553,21 @@ test "a wrong range refuses the kit, by its line" with scenarios {
       "{flat}stretch rows 1-2\nstretch columns 5-5\n",
       "line 4: expected columns or rows, then FIRST-LAST, with FIRST below LAST",
     ),
-    ("{gem_list}stretch columns 8-9", "line 5: the range holds ornament, which has to stay fixed"),
-    ("{gem_list}stretch columns 10-12\nstretch columns 4-7", "line 6: {detail}"),
-    ("{gem_list}stretch rows 5-6", "line 5: {detail}"),
+    ("{ok_list}stretch columns 8-9", "line 5: the range holds ornament, which has to stay fixed"),
+    ("{ok_list}stretch columns 10-12\nstretch columns 3-7", "line 6: {has_detail}"),
+    ("{ok_list}stretch rows 6-7", "line 5: {has_detail}"),
   )
 
-  with_ranges(list, () => expect_refusal("kit kit.txt -o out", message))
+  with_strips(list, () => expect_refusal("kit kit.txt -o out", message))
 }
 
 test "of the ranges that hold ornament or detail, the first in the list is named" with scenarios {
   (first, message) = each(
     ("11-12", "line 6: the range holds ornament, which has to stay fixed"),
-    (
-      "9-11",
-      "line 5: the range's columns or rows aren't identical in every state, so it can't stretch",
-    ),
+    ("3-5", "line 5: {has_detail}"),
   )
 
-  (top, bottom) = (".oooooggooooo.", ".oooooooooooo.")
-  (plain, clear) = ("obbbbbbbbbbbbo ", ".............. ")
-  with_artwork("{ok_list}stretch columns {first}\nstretch columns 2-4\n", () => {
-    write_old_panel("normal.old", "{top} {"oaaaaaaaaaaaao ".repeat(4)}{bottom}", 1)
-    write_old_panel("hover.old", "{top} {plain}obbbbbbbbb*bbo {plain.repeat(2)}{bottom}", 1)
-    write_old_panel("gem.old", "{clear.repeat(3)}...m.......... {clear.repeat(2)}", 1)
+  with_artwork("{ok_list}stretch columns {first}\nstretch columns 7-9\n", () => {
     expect_refusal("kit kit.txt -o out", message)
   })
 }
