@@ -155,7 +155,7 @@ test "however its data is split, a PNG is read just if that's whole and sound" (
 }
 
 // libpng reads a long chunk in pieces of 8,192 bytes.
-test "the same goes for one long chunk, wherever its checksum falls" {
+test "a PNG with one long chunk is read just if that's sound, wherever its checksum falls" {
   expect_only_sound_data_is_read(each(8175..8190), each(0, 1, 4000), [])
 }
 
