@@ -1,6 +1,7 @@
 #!/bin/sh
 # Packs the longest sides that a panel can have, and a large square, and draws each back.
 set -eu
+. "$(dirname "$0")/helpers.sh"
 
 "$PROGRAM" pack "$(dirname "$0")/../samples/button.png" -o button.panel > report
 
@@ -14,7 +15,5 @@ for size in 65535x40 96x65535 4096x4096; do
 done
 
 "$PROGRAM" draw button.panel --width 65536 -o art.png
-code=0
-"$PROGRAM" pack art.png -o art.panel 2> err || code=$?
-test "$code" = 1
-grep -qF 'from 1 to 65535 pixels' err
+expect_exit 1 "$PROGRAM" pack art.png -o art.panel
+expect_text stderr 'from 1 to 65535 pixels'

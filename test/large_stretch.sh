@@ -1,6 +1,7 @@
 #!/bin/sh
 # Packs the longest sides with as many ranges as they can hold, and a large square with one each way.
 set -eu
+. "$(dirname "$0")/helpers.sh"
 
 # A plain panel of one pixel, which stretches both ways.
 printf 'PANL\0\1\1\0\1\0\1\0\1\1\0\1\0\1aaaa' > plain.panel
@@ -31,8 +32,6 @@ for size in 65535x40 40x65535 4096x4096; do
 done
 
 { printf 'button wide\nstate on 65535x40.png\n'; pairs columns; pairs columns; } > twice.txt
-code=0
-"$PROGRAM" kit twice.txt -o refused 2> err || code=$?
-test "$code" = 1
-grep -qF 'line 32770: the range overlaps' err
+expect_exit 1 "$PROGRAM" kit twice.txt -o refused
+expect_text stderr 'line 32770: the range overlaps'
 test ! -e refused
