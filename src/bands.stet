@@ -1,5 +1,5 @@
 // Divides a picture's columns, or its rows, into fixed, stretched and repeated bands.
-import ./contest { choose_winners }
+import ./contest
 import ./runs { Run, is_run_of }
 
 pub type Kind = fixed | stretched | repeated
@@ -35,17 +35,18 @@ pub spec fn is_true_to<T: Exact + Equal>(band: Band, lines: [T]) -> Bool {
     and (band.kind is :fixed or 2 * band.stored <= band.end - band.start)
 }
 
-pub spec fn keeps_fixed(band: Band, pinned: [Bool]) -> Bool {
+// The band is fixed, or else none of its lines is true in `flags`.
+pub spec fn keeps_fixed(band: Band, flags: [Bool]) -> Bool {
   band.kind is :fixed
-    or (band.end <= pinned.size and every at in band.start..band.end { not pinned[at] })
+    or (band.end <= flags.size and every at in band.start..band.end { not flags[at] })
 }
 
-// A line that's true in `ornament` stays fixed. So do the `border` lines at each end, which hold
-// the corners. If there's no border, the corners are guessed.
-pub fn divide<T: Key + Copy>(lines: [T], ornament: [Bool], border: Ends?) -> List<Band> {
-  require ornament.size == lines.size
+// A line is `marked` if ornament is marked anywhere along it. It's `pinned`, and so stays fixed, if
+// it's marked or in the border. If there's no border, the corners are guessed.
+pub fn divide<T: Key + Copy>(lines: [T], marked: [Bool], border: Ends?) -> List<Band> {
+  require marked.size == lines.size
   claim covers(result, lines.size)
-  claim every band in result { is_true_to(band, lines) and keeps_fixed(band, ornament) }
+  claim every band in result { is_true_to(band, lines) and keeps_fixed(band, marked) }
   claim if border is some(ends) {
     every band in result {
       band.kind is :fixed or (ends.first <= band.start and band.end <= lines.size - ends.last)
@@ -53,12 +54,10 @@ pub fn divide<T: Key + Copy>(lines: [T], ornament: [Bool], border: Ends?) -> Lis
   }
 
   size = lines.size
-  pinned = List.filled_by(size, at => ornament[at] or is_in_border(at, size, border))
-
-  // A thick outline has identical lines too, so a run has to reach past the outer quarter.
-  rim = if border is none { size / 4 } else { 0 }
+  pinned = List.filled_by(size, at => marked[at] or is_in_border(at, size, border))
   candidates = runs.find(lines, pinned)
-  flexible = choose_winners(candidates, size, rim).map(run => flexible_band(run))
+  rim = contest.guess_rim(size, has_border: border is not none)
+  flexible = contest.choose_winners(candidates, size, rim).map(run => flexible_band(run))
   prove every band in flexible { is_true_to(band, lines) and keeps_fixed(band, pinned) } by {
     cut_band_is_true(band, candidates, lines, pinned)
   }
@@ -72,6 +71,16 @@ fn is_in_border(at: Size, size: Size, border: Ends?) -> Bool {
   border is some(ends) and (at < ends.first or at >= size - ends.last)
 }
 
+// The band is two or more whole copies of the run's motif.
+spec fn is_cut_from(band: Band, run: Run) -> Bool {
+  run.start <= band.start
+    and band.end <= run.end
+    and band.stored == run.period
+    and (band.end - band.start) % band.stored == 0
+    and 2 * band.stored <= band.end - band.start
+    and (band.kind is :repeated or (band.kind is :stretched and band.stored == 1))
+}
+
 // A part of a motif at the run's end is left out, so the band ends where its motif does even when
 // it has shrunk to one copy.
 fn flexible_band(run: Run) -> Band {
@@ -83,6 +92,35 @@ fn flexible_band(run: Run) -> Band {
     end: run.start + run.whole_length(),
     stored: run.period,
   }
+}
+
+proof fn cut_band_is_true<T: Exact + Equal>(
+  band: Band,
+  candidates: [Run],
+  lines: [T],
+  pinned: [Bool],
+) {
+  require every run in candidates { is_run_of(run, lines, pinned) }
+  require any run in candidates { is_cut_from(band, run) }
+  claim is_true_to(band, lines) and keeps_fixed(band, pinned)
+
+  prove every at in band.start..band.end {
+    lines[at] == lines[band.start + (at - band.start) % band.stored]
+  } by {
+    matches_first_copy(band, lines, at)
+  }
+}
+
+// If each copy of a motif matches the one before it, then each matches the first.
+proof fn matches_first_copy<T: Exact + Equal>(band: Band, lines: [T], at: Int) {
+  require band.start <= at < band.end <= lines.size
+  require every later in band.start + band.stored..band.end {
+    lines[later] == lines[later - band.stored]
+  }
+
+  claim lines[at] == lines[band.start + (at - band.start) % band.stored]
+
+  if at >= band.start + band.stored { matches_first_copy(band, lines, at - band.stored) }
 }
 
 // Two bands that have a line in common are the same band.
@@ -127,42 +165,4 @@ pub fn fill_with_fixed(flexible: [Band], size: Size) -> List<Band> {
   }
 
   bands
-}
-
-spec fn is_cut_from(band: Band, run: Run) -> Bool {
-  run.start <= band.start
-    and band.end <= run.end
-    and band.stored == run.period
-    and (band.end - band.start) % band.stored == 0
-    and 2 * band.stored <= band.end - band.start
-    and (band.kind is :repeated or (band.kind is :stretched and band.stored == 1))
-}
-
-proof fn cut_band_is_true<T: Exact + Equal>(
-  band: Band,
-  candidates: [Run],
-  lines: [T],
-  pinned: [Bool],
-) {
-  require every run in candidates { is_run_of(run, lines, pinned) }
-  require any run in candidates { is_cut_from(band, run) }
-  claim is_true_to(band, lines) and keeps_fixed(band, pinned)
-
-  prove every at in band.start..band.end {
-    lines[at] == lines[band.start + (at - band.start) % band.stored]
-  } by {
-    matches_first_copy(band, lines, at)
-  }
-}
-
-// If each copy of a motif matches the one before it, then each matches the first.
-proof fn matches_first_copy<T: Exact + Equal>(band: Band, lines: [T], at: Int) {
-  require band.start <= at < band.end <= lines.size
-  require every later in band.start + band.stored..band.end {
-    lines[later] == lines[later - band.stored]
-  }
-
-  claim lines[at] == lines[band.start + (at - band.start) % band.stored]
-
-  if at >= band.start + band.stored { matches_first_copy(band, lines, at - band.stored) }
 }

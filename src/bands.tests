@@ -5,8 +5,8 @@ fn equal_ends(border: Size?) -> Ends? { border.map(width => Ends { first: width,
 
 // Shows a stretched band as <aaa>, and a repeated one as (abab).
 fn divided(text: Str, border: Size? = none) -> Text {
-  (lines, ornament) = sketch_axis(text)
-  divide(lines, ornament, equal_ends(border))
+  (lines, marked) = sketch_axis(text)
+  divide(lines, marked, equal_ends(border))
     .map(band => {
       part = text[band.start..band.end]
       match band.kind {
@@ -96,9 +96,9 @@ test "a border replaces the guess" {
 test "every short axis can be rebuilt from its bands, with its ornament fixed" {
   border: Size? = each(none, 0, 1)
   for word in all_words("ab", 11) + all_words("abA", 7) {
-    (lines, ornament) = sketch_axis(word)
+    (lines, marked) = sketch_axis(word)
     var rebuilt = ""
-    for band in divide(lines, ornament, equal_ends(border)) {
+    for band in divide(lines, marked, equal_ends(border)) {
       motif = word[band.start..band.start + band.stored]
       if band.kind is :stretched { expect motif.size == 1 }
       if band.kind is not :fixed { expect not motif.contains("A") }
@@ -110,9 +110,9 @@ test "every short axis can be rebuilt from its bands, with its ornament fixed" {
 }
 
 fn expect_the_models_bands(word: Str, border: (Size, Size)?) {
-  (lines, ornament) = sketch_axis(word)
+  (lines, marked) = sketch_axis(word)
   ends = border.map(((first, last)) => Ends { first, last })
-  flexible = divide(lines, ornament, ends).filter(band => band.kind is not :fixed)
+  flexible = divide(lines, marked, ends).filter(band => band.kind is not :fixed)
   expect (word, flexible.map(band => (Int(band.start), Int(band.end), Int(band.stored))))
     == (word, model_bands_in(word, border))
   expect flexible.all(band => (band.kind is :stretched) == (band.stored == 1))

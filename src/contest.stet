@@ -29,7 +29,22 @@ spec fn may_become_band(run: Run, candidates: [Run], size: Int, rim: Int, best: 
     and if best is some(first) { lines_in_copies(first) <= 2 * lines_in_copies(run) }
 }
 
-// Picks runs that don't overlap, beginning with those that save the most lines.
+// How many lines at each end of an axis are guessed to be the frame. A thick outline has identical
+// lines too, so a run has to reach past the outer quarter. A border leaves nothing to guess.
+pub fn guess_rim(size: Size, has_border: Bool) -> Size {
+  if has_border { 0 } else { size / 4 }
+}
+
+fn lies_in_rim(run: Run, size: Size, rim: Size) -> Bool {
+  run.end <= rim or run.start >= size - rim
+}
+
+// Beside a long run, a short one is likely to be part of a drawing, such as a gem's flat top.
+fn is_too_short(run: Run, best: Run) -> Bool { 2 * run.whole_length() < best.whole_length() }
+
+// Picks runs that don't overlap, beginning with those that save the most lines. A run is dropped if
+// it lies wholly in the `rim` lines at either end, or if its band would be less than half as long
+// as the first winner's.
 pub fn choose_winners(candidates: [Run], size: Size, rim: Size) -> List<Run> {
   require every run in candidates { run.end <= size }
   claim every winner in result {
@@ -77,10 +92,8 @@ pub fn choose_winners(candidates: [Run], size: Size, rim: Size) -> List<Run> {
     }
 
     proof parts_rank_no_higher()
-    if run.end <= rim or run.start >= size - rim { continue }
-
-    // Beside a long run, a short one is likely to be part of a drawing, such as a gem's flat top.
-    if winners.first() is some(best) and 2 * run.whole_length() < best.whole_length() { continue }
+    if lies_in_rim(run, size, rim) { continue }
+    if winners.first() is some(best) and is_too_short(run, best) { continue }
 
     // The first line that it shared with a winner would be taken.
     prove every winner in winners { not overlap(winner, run) } by {

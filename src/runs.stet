@@ -26,7 +26,8 @@ pub spec fn is_run_of<T: Exact + Equal>(run: Run, lines: [T], pinned: [Bool]) ->
     and every at in run.start..run.end { not pinned[at] }
 }
 
-// Returns each run at its full length and with its shortest period. No run has a pinned line.
+// Returns each run at its full length and with its shortest period. No run has a pinned line, which
+// is one that has to stay fixed.
 pub fn find<T: Key + Copy>(lines: [T], pinned: [Bool]) -> List<Run> {
   require pinned.size == lines.size
   claim every run in result { is_run_of(run, lines, pinned) }

@@ -17,7 +17,7 @@ pub fn sketch_columns(text: Str) -> List<Line> {
   List.filled_by(image.width, x => image.line(:columns, x))
 }
 
-// Each character is a line, and a capital letter is a line that's pinned.
+// Each character is a line, and a capital letter is a line that's marked as ornament.
 pub fn sketch_axis(text: Str) -> (List<Line>, List<Bool>) {
   (sketch_columns(text.lower_ascii()), text.bytes.map(letter => letter is 'A'..='Z'))
 }
